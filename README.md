@@ -1,0 +1,3 @@
+# probefinder
+
+Finds and reads the temperature probes that hang from one wire in a grain silo.
