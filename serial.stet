@@ -1,0 +1,37 @@
+// A probe's serial number: 48 bits that identify it, and then their 16-bit checksum.
+
+import ./checksum { crc16 }
+
+pub type ProbeId = u64 where it < 1 << 48
+
+// Only this module can make one, so every Serial has passed its checksum.
+pub type Serial { pub readonly bits: u64 }
+  claim has_right_checksum(@bits)
+
+Serial is Equal
+
+// Returns the serial number that the factory gives the probe with this id.
+pub fn Serial.new(id: ProbeId) -> Serial {
+  claim result.id() == id
+
+  Serial { bits: (id << 16) | u64(crc16(id, 6)) }
+}
+
+// Returns none if the bits fail their checksum.
+pub fn Serial.from_bits(bits: u64) -> Serial? {
+  claim (result is not none) == has_right_checksum(bits)
+  claim if result is some(serial) { serial.bits == bits }
+
+  // These are what a shorted wire and a silent wire read as.
+  claim if bits == 0 or bits == u64.max_value() { result is none }
+
+  if has_right_checksum(bits) { Serial { bits } } else { none }
+}
+
+pub fn Serial.id(self) -> ProbeId { @bits >> 16 }
+
+Serial is Shown {
+  fn text(self) -> Text { "{@id().hex(12)}-{u16.wrap(@bits).hex(4)}" }
+}
+
+fn has_right_checksum(bits: u64) -> Bool { u16.wrap(bits) == crc16(bits >> 16, 6) }
