@@ -1,0 +1,94 @@
+// A simulated grain silo, whose probes provide the Wire port.
+
+pub module
+
+import ./probefinder { Presence, Wire }
+import ./protocol { Place, command_size, has_bit, search_command, serial_size }
+
+// The serial number is raw bits, so that a probe can have a damaged one.
+pub data Probe { serial: u64 }
+
+// All the probes that are still listening have heard the same bits, so they share one phase.
+type Phase =
+  | idle
+  | command(Incoming)
+  | search_bit(Place)
+  | search_complement(Place)
+  | search_choice(Place)
+
+type Incoming { bits: u8 = 0, count: Int = 0 }
+
+// The probes are kept in order of serial number. Those that match the bits sent so far are then one
+// run of the list, and its two ends say what the whole run sends, however long it is.
+pub type Silo {
+  probes: List<Probe>,
+  listening_from: Size = 0,
+  listening_to: Size = 0,
+  phase: Phase = :idle,
+
+  // The bus time that has been used. Each pass of a search begins with one reset.
+  pub readonly resets: Size = 0,
+  pub readonly slots: Size = 0,
+} where listening_from <= listening_to <= probes.size
+
+pub fn Silo.new(probes: [Probe]) -> Silo {
+  Silo { probes: probes.sorted_by(probe => probe.serial) }
+}
+
+pub Silo is Wire {
+  fn reset(edit self) -> Presence {
+    @resets += 1
+    @listening_from = 0
+    @listening_to = @probes.size
+    @phase = :command(Incoming {})
+    if @probes.is_empty() { :silent } else { :present }
+  }
+
+  fn slot(edit self, level: Bool) -> Bool {
+    @slots += 1
+    wire_level = level and not @is_pulling_low()
+    @phase = @hear(wire_level)
+    wire_level
+  }
+}
+
+fn Silo.listeners(self) -> [Probe] { @probes[@listening_from..@listening_to] }
+
+fn Silo.is_pulling_low(self) -> Bool {
+  lowest = @listeners().first() else return false
+  highest = @listeners().last() else return false
+  match @phase {
+    :search_bit(place) => not has_bit(lowest.serial, place)
+    :search_complement(place) => has_bit(highest.serial, place)
+    :idle | :command(_) | :search_choice(_) => false
+  }
+}
+
+// Lets the listening probes hear a slot, and returns their next phase.
+fn Silo.hear(edit self, level: Bool) -> Phase {
+  match @phase {
+    :idle => :idle
+    :command(incoming) => after_command_bit(incoming, level)
+    :search_bit(place) => :search_complement(place)
+    :search_complement(place) => :search_choice(place)
+    :search_choice(place) => {
+      @silence_others(place, level)
+      if place > 0 { :search_bit(place - 1) } else { :idle }
+    }
+  }
+}
+
+fn after_command_bit(incoming: Incoming, level: Bool) -> Phase {
+  bits = (incoming.bits <<% 1) | u8(level)
+  if incoming.count < command_size - 1 {
+    return :command(Incoming { bits, count: incoming.count + 1 })
+  }
+
+  if bits == search_command { :search_bit(serial_size - 1) } else { :idle }
+}
+
+// Silences the probes whose serial number doesn't have this bit, until the next reset.
+fn Silo.silence_others(edit self, place: Place, bit: Bool) {
+  zeros = @listeners().partition_point(probe => not has_bit(probe.serial, place))
+  if bit { @listening_from += zeros } else { @listening_to = @listening_from + zeros }
+}

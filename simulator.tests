@@ -1,0 +1,56 @@
+fn send_byte(byte: u8) {
+  for place in reverse 0..8 { _ = Wire.slot(has_bit(byte, place)) }
+}
+
+fn start_search() {
+  expect Wire.reset() == :present
+  send_byte(0xf0)
+}
+
+fn read_pair() -> (Bool, Bool) { (Wire.slot(true), Wire.slot(true)) }
+
+const top_bit: u64 = 1 << 63
+
+test "an empty wire is silent, and follows the driver" with Wire = Silo([]) {
+  expect Wire.reset() == :silent
+  expect Wire.slot(true)
+  expect not Wire.slot(false)
+}
+
+test "a lone probe sends each bit and then its complement" (serial: u64) {
+  with Wire = Silo([Probe { serial }]) {
+    start_search()
+    for place in reverse 0..64 {
+      bit = has_bit(serial, place)
+      expect read_pair() == (bit, not bit)
+      _ = Wire.slot(bit)
+    }
+
+    expect read_pair() == (true, true)
+  }
+}
+
+test "probes that differ collide, and the driver's choice silences one" {
+  with Wire = Silo([Probe { serial: top_bit }, Probe { serial: top_bit - 1 }]) {
+    choice = each(false, true)
+    start_search()
+    expect read_pair() == (false, false)
+    _ = Wire.slot(choice)
+    expect read_pair() == (not choice, choice)
+
+    // A reset wakes both.
+    start_search()
+    expect read_pair() == (false, false)
+  }
+}
+
+test "probes ignore a command that they don't know" with Wire = Silo([Probe { serial: 0 }]) {
+  _ = Wire.reset()
+  send_byte(0x0f)
+  expect read_pair() == (true, true)
+}
+
+test "the silo counts bus time" with Wire = Silo([Probe { serial: 0 }]) {
+  start_search()
+  expect Wire.resets == 1 and Wire.slots == 8
+}
