@@ -4,6 +4,7 @@ pub module
 
 must not panic
 
+import ./pass
 import ./serial
 
 pub type Serial = serial.Serial
@@ -21,4 +22,51 @@ pub port Wire {
   // Runs one time slot, in which the driver sends a 0 by pulling the wire low, or a 1 by leaving it
   // alone. Returns the level that the wire had, where true is high.
   slot(level: Bool) -> Bool
+}
+
+// What a search found.
+pub data Survey {
+  // In rising order of serial number.
+  probes: List<Serial> = [],
+
+  // The bits of each serial number that failed its checksum.
+  refused: List<u64> = [],
+}
+
+pub type SearchError = shorted | too_many_passes(Size)
+
+pub SearchError is Shown {
+  fn text(self) -> Text {
+    match self {
+      :shorted => "the wire is shorted"
+      :too_many_passes(limit) => "the search didn't finish within max_passes, which is {limit}"
+    }
+  }
+}
+
+// Finds every probe that stays connected until the search ends, and reports each one once. A probe
+// that comes or goes during the search may be reported too.
+//
+// A healthy wire takes one pass per probe. A broken device can look like an endless supply of
+// probes, so the search fails if it needs more than max_passes.
+pub fn find_probes(max_passes: Size = 100_000) -> Survey fails SearchError uses Wire {
+  var survey = Survey {}, floor: u64 = 0
+  for _ in 0..max_passes {
+    match Wire.reset() {
+      :present => {}
+      :silent => return survey
+      :shorted => fail SearchError.shorted
+    }
+
+    // A disturbed pass is run again from the same floor.
+    outcome = pass.run(floor) catch _ { continue }
+    if outcome.bits is some(bits) { survey.record(bits) }
+    floor = outcome.next_floor else return survey
+  }
+
+  fail SearchError.too_many_passes(max_passes)
+}
+
+fn Survey.record(edit self, bits: u64) {
+  if Serial.from_bits(bits) is some(found) { @probes.push(found) } else { @refused.push(bits) }
 }

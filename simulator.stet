@@ -15,6 +15,8 @@ type Phase =
   | search_bit(Place)
   | search_complement(Place)
   | search_choice(Place)
+  | pause
+  | sign_off
 
 type Incoming { bits: u8 = 0, count: Int = 0 }
 
@@ -60,7 +62,8 @@ fn Silo.is_pulling_low(self) -> Bool {
   match @phase {
     :search_bit(place) => not has_bit(lowest.serial, place)
     :search_complement(place) => has_bit(highest.serial, place)
-    :idle | :command(_) | :search_choice(_) => false
+    :sign_off => true
+    :idle | :command(_) | :search_choice(_) | :pause => false
   }
 }
 
@@ -73,8 +76,10 @@ fn Silo.hear(edit self, level: Bool) -> Phase {
     :search_complement(place) => :search_choice(place)
     :search_choice(place) => {
       @silence_others(place, level)
-      if place > 0 { :search_bit(place - 1) } else { :idle }
+      if place > 0 { :search_bit(place - 1) } else { :pause }
     }
+    :pause => :sign_off
+    :sign_off => :idle
   }
 }
 

@@ -26,6 +26,7 @@ test "a lone probe sends each bit and then its complement" (serial: u64) {
       _ = Wire.slot(bit)
     }
 
+    expect read_pair() == (true, false)  // The probe signs off.
     expect read_pair() == (true, true)
   }
 }

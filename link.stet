@@ -1,0 +1,29 @@
+// Sends and receives bits on the wire.
+
+import ./probefinder { Wire }
+import ./protocol { has_bit }
+
+// Something held the wire low when it should have been high, so the probes may have misheard.
+pub data Disturbed {}
+
+pub fn send_bit(bit: Bool) fails Disturbed {
+  if Wire.slot(bit) != bit { fail Disturbed {} }
+}
+
+// Sends the low `count` bits.
+pub fn send(bits: u64, count: Int) fails Disturbed {
+  require 0 <= count <= 64
+
+  for place in reverse 0..count { send_bit(has_bit(bits, place)) }
+}
+
+// Leaves the wire alone for a slot, and returns whether a probe pulled it low.
+pub fn is_pulled_low() -> Bool { not Wire.slot(true) }
+
+// A probe ends each exchange with a high slot and then a low one. A silent wire can't give the low
+// slot, and a shorted one can't give the high slot, so this shows that the probe was there to the
+// end.
+pub fn hears_sign_off() -> Bool fails Disturbed {
+  send_bit(true)
+  is_pulled_low()
+}

@@ -1,0 +1,63 @@
+// Searches on a wire whose probes stay put.
+
+import probefinder { ProbeId, Serial, Survey, Wire, find_probes }
+import probefinder/simulator { Probe, Silo }
+import ./helpers { ids_in, probe, silo_of }
+
+const last_id: ProbeId = (1 << 48) - 1
+
+// The command, three slots for each bit, and the sign-off.
+const slots_per_pass = 8 + 3 * 64 + 2
+
+fn expect_one_pass_each(ids: [ProbeId]) {
+  distinct_ids = Set.of(ids).keys().sorted()
+  with Wire = silo_of(ids) {
+    survey = find_probes()
+    expect ids_in(survey) == distinct_ids
+    expect survey.refused.is_empty()
+    expect Wire.resets == max(distinct_ids.size, 1)
+    expect Wire.slots == distinct_ids.size * slots_per_pass
+  }
+}
+
+test "a healthy wire gives every probe, in one pass each" (ids: List<ProbeId>) {
+  expect_one_pass_each(ids)
+}
+
+test "every set of the ids at the two ends of the range is found" {
+  var ids: List<ProbeId> = [0, 1, 2, 3, last_id - 2, last_id - 1, last_id]
+  ids.retain(_ => each(false, true))
+  expect_one_pass_each(ids)
+}
+
+test "a tree with a fork at every level is searched" {
+  var ids: List<ProbeId> = [0, last_id]
+  for place in 0..48 { ids.extend([u64(1) << place, last_id ^ (u64(1) << place)]) }
+  expect_one_pass_each(ids)
+}
+
+test "an empty wire has no probes" with Wire = Silo([]) { expect find_probes() == Survey {} }
+
+test "a damaged serial number is refused, and hides no other probe" {
+  damaged = Serial(2).bits ^ (u64(1) << each(0..64))
+  with Wire = Silo([probe(1), probe(2), probe(3), Probe { serial: damaged }]) {
+    survey = find_probes()
+    expect ids_in(survey) == [1, 2, 3]
+    expect survey.refused == [damaged]
+    expect Wire.resets == 4
+  }
+}
+
+test "serial numbers of all zeros and all ones are refused" {
+  with Wire = Silo([Probe { serial: 0 }, probe(7), Probe { serial: u64.max_value() }]) {
+    expect find_probes() == Survey { probes: [Serial(7)], refused: [0, u64.max_value()] }
+  }
+}
+
+test "a search may use exactly max_passes" with Wire = silo_of([1, 2, 3]) {
+  expect ids_in(find_probes(max_passes: 3)) == [1, 2, 3]
+  expect find_probes(max_passes: 2) fails :too_many_passes(2)
+}
+
+expect "{probefinder.SearchError.too_many_passes(2)}"
+  == "the search didn't finish within max_passes, which is 2"
