@@ -8,6 +8,14 @@ import ./protocol { Place, command_size, has_bit, search_command, serial_size }
 // The serial number is raw bits, so that a probe can have a damaged one.
 pub data Probe { serial: u64 }
 
+// Something that happens to the wire. Its times are in ticks, and each reset or slot is one tick.
+pub type Event =
+  | unplug(u64)  // Disconnects whichever probes have this serial number.
+  | plug(Probe)  // Connects a probe, which keeps quiet until the next reset.
+  | short(Size)  // Holds the wire low for this many ticks.
+
+type Scheduled { tick: Int, event: Event }
+
 // All the probes that are still listening have heard the same bits, so they share one phase.
 type Phase =
   | idle
@@ -28,6 +36,13 @@ pub type Silo {
   listening_to: Size = 0,
   phase: Phase = :idle,
 
+  // These were plugged in after the last reset.
+  arrivals: List<Probe> = [],
+  shorted_until: Int = 0,
+
+  // The next event is the last in the list.
+  scheduled: List<Scheduled> = [],
+
   // The bus time that has been used. Each pass of a search begins with one reset.
   pub readonly resets: Size = 0,
   pub readonly slots: Size = 0,
@@ -37,21 +52,67 @@ pub fn Silo.new(probes: [Probe]) -> Silo {
   Silo { probes: probes.sorted_by(probe => probe.serial) }
 }
 
+// Makes the event happen once the wire has been used for `after` more ticks. Events that are due
+// together happen in the order in which they were scheduled.
+pub fn Silo.schedule(edit self, after: Size, event: Event) {
+  tick = @ticks() + after
+  @scheduled.insert(@scheduled.partition_point(other => other.tick > tick), Scheduled {
+    tick,
+    event,
+  })
+}
+
+pub fn Silo.ticks(self) -> Int { @resets + @slots }
+
 pub Silo is Wire {
   fn reset(edit self) -> Presence {
+    @run_due_events()
+    is_shorted = @is_shorted()
     @resets += 1
-    @listening_from = 0
-    @listening_to = @probes.size
-    @phase = :command(Incoming {})
-    if @probes.is_empty() { :silent } else { :present }
+    @wake_all()
+    if is_shorted { :shorted } else if @probes.is_empty() { :silent } else { :present }
   }
 
   fn slot(edit self, level: Bool) -> Bool {
+    @run_due_events()
+    wire_level = level and not @is_shorted() and not @is_pulling_low()
     @slots += 1
-    wire_level = level and not @is_pulling_low()
     @phase = @hear(wire_level)
     wire_level
   }
+}
+
+fn Silo.is_shorted(self) -> Bool { @ticks() < @shorted_until }
+
+fn Silo.run_due_events(edit self) {
+  while @scheduled.last() is some(next) and next.tick <= @ticks() {
+    match @scheduled.remove(@scheduled.size - 1).event {
+      :unplug(serial) => @unplug(serial)
+      :plug(probe) => @arrivals.push(probe)
+      :short(ticks) => @shorted_until = max(@shorted_until, @ticks() + ticks)
+    }
+  }
+}
+
+fn Silo.unplug(edit self, serial: u64) {
+  @arrivals.retain(probe => probe.serial != serial)
+  at = @position_of(serial)
+  while at < @probes.size and @probes[at].serial == serial {
+    if at < @listening_from { @listening_from -= 1 }
+    if at < @listening_to { @listening_to -= 1 }
+    _ = @probes.remove(at)
+  }
+}
+
+fn Silo.wake_all(edit self) {
+  while @arrivals.pop() is some(probe) { @probes.insert(@position_of(probe.serial), probe) }
+  @listening_from = 0
+  @listening_to = @probes.size
+  @phase = :command(Incoming {})
+}
+
+fn Silo.position_of(self, serial: u64) -> Size {
+  @probes.partition_point(probe => probe.serial < serial)
 }
 
 fn Silo.listeners(self) -> [Probe] { @probes[@listening_from..@listening_to] }

@@ -55,3 +55,25 @@ test "the silo counts bus time" with Wire = Silo([Probe { serial: 0 }]) {
   start_search()
   expect Wire.resets == 1 and Wire.slots == 8
 }
+
+test "an unplugged probe falls silent at once" with Wire = Silo([Probe { serial: 0 }]) {
+  start_search()
+  Wire.schedule(0, :unplug(0))
+  expect read_pair() == (true, true)
+  expect Wire.reset() == :silent
+}
+
+test "a probe that is plugged in waits for a reset" with Wire = Silo([Probe { serial: 0 }]) {
+  start_search()
+  Wire.schedule(0, :plug(Probe { serial: top_bit }))
+  expect read_pair() == (false, true)
+  start_search()
+  expect read_pair() == (false, false)
+}
+
+test "a short holds the wire low for its ticks" with Wire = Silo([]) {
+  Wire.schedule(1, :short(2))
+  expect Wire.reset() == :silent
+  expect Wire.reset() == :shorted
+  expect read_pair() == (false, true)
+}

@@ -1,8 +1,32 @@
 import probefinder { ProbeId, Serial, Survey }
-import probefinder/simulator { Probe, Silo }
+import probefinder/simulator { Event, Probe, Silo }
 
 pub fn probe(id: ProbeId) -> Probe { Probe { serial: Serial(id).bits } }
 
 pub fn silo_of(ids: [ProbeId]) -> Silo { Silo(ids.map(id => probe(id))) }
 
 pub fn ids_in(survey: Survey) -> List<ProbeId> { survey.probes.map(serial => serial.id()) }
+
+// A few ids that share long prefixes, so that generated mishaps often strike neighbors in the tree.
+pub table Spot | id: ProbeId {
+  a            | 0x0000_0000_0000
+  b            | 0x0000_0000_0001
+  c            | 0x0000_0000_0002
+  d            | 0x0000_0100_0000
+  e            | 0x0000_0100_0001
+  f            | 0x8000_0000_0000
+  g            | 0xffff_ffff_fffe
+  h            | 0xffff_ffff_ffff
+}
+
+pub type Tick = Int where 0 <= it < 1700
+pub type Trouble = unplug(Spot) | plug(Spot) | short(u8)
+pub data Mishap { tick: Tick, trouble: Trouble }
+
+pub fn Mishap.event(self) -> Event {
+  match @trouble {
+    :unplug(spot) => :unplug(probe(spot.id).serial)
+    :plug(spot) => :plug(probe(spot.id))
+    :short(ticks) => :short(ticks)
+  }
+}
