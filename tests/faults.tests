@@ -1,0 +1,139 @@
+// Searches on a wire that goes wrong partway.
+
+import probefinder { Presence, ProbeId, Serial, Survey, Wire, find_probes }
+import random
+import probefinder/simulator { Silo }
+import ./helpers { Mishap, Spot, ids_in, probe, silo_of }
+
+// A reset, the command, three slots for each bit, and the sign-off.
+const ticks_per_pass = 1 + 8 + 3 * 64 + 2
+
+// Expects each steady probe once, each of the others at most once, and nothing else.
+fn expect_survivors(survey: Survey, steady: [ProbeId], others: [ProbeId]) {
+  found = ids_in(survey)
+  expect steady.all(id => found.has(id))
+  expect found.all(id => steady.has(id) or others.has(id))
+  expect Set.of(found).size == found.size and found.is_sorted()
+}
+
+test "whichever probes drop out, at whatever tick, the rest are found" {
+  var steady = List<ProbeId>(), leaving = List<ProbeId>()
+  for spot in [Spot.a, :b, :d, :h] {
+    if each(false, true) { leaving.push(spot.id) } else { steady.push(spot.id) }
+  }
+
+  for tick in 0..=4 * ticks_per_pass {
+    with Wire = silo_of(steady + leaving) {
+      for id in leaving { Wire.schedule(tick, :unplug(Serial(id).bits)) }
+      survey = find_probes(max_passes: 4)
+      expect_survivors(survey, steady, leaving)
+      expect survey.refused.is_empty()
+    }
+  }
+}
+
+test "a probe that leaves and comes back isn't reported twice" {
+  flapping: ProbeId = each(0, 1, 2)
+  for tick in 0..=3 * ticks_per_pass {
+    with Wire = silo_of([0, 1, 2]) {
+      Wire.schedule(tick, :unplug(Serial(flapping).bits))
+      Wire.schedule(tick + 1, :plug(probe(flapping)))
+      steady: List<ProbeId> = [0, 1, 2]
+      expect_survivors(find_probes(), steady.filter(id => id != flapping), [flapping])
+    }
+  }
+}
+
+test "probes that come and go at random cost no steady one, and no extra pass" (seed: u64) {
+  var rng = random.new(seed), steady = List<ProbeId>(), others = List<ProbeId>()
+  for id in 0..40 {
+    if rng.chance(0.3) { steady.push(u64(id)) } else { others.push(u64(id)) }
+  }
+
+  with Wire = silo_of(steady + others) {
+    for id in others {
+      tick = rng.below(30 * ticks_per_pass)
+      Wire.schedule(tick, :unplug(Serial(id).bits))
+      if rng.chance(0.5) {
+        Wire.schedule(tick + rng.below(5 * ticks_per_pass), :plug(probe(id)))
+      }
+    }
+
+    expect_survivors(find_probes(max_passes: 40), steady, others)
+  }
+}
+
+test "a brief short neither hides a probe nor invents one" {
+  ticks = each(1, 2, 3, 60, 190)
+  for tick in 0..=2 * ticks_per_pass {
+    with Wire = silo_of([1, Spot.h.id]) {
+      Wire.schedule(tick, :short(ticks))
+      survey = find_probes() catch :shorted {
+        expect Wire.ticks() <= tick + ticks  // The short was still there at the last reset.
+        continue
+      }
+
+      expect survey == Survey { probes: [Serial(1), Serial(Spot.h.id)] }
+    }
+  }
+}
+
+test "a lasting short fails the search at the next reset" {
+  for tick in 0..2 * ticks_per_pass - 1 {
+    with Wire = silo_of([1, 2]) {
+      Wire.schedule(tick, :short(1_000_000))
+      expect find_probes() fails :shorted
+      expect Wire.ticks() <= tick + ticks_per_pass
+    }
+  }
+}
+
+test "no mix of mishaps hides a steady probe" (mishaps: List<Mishap>) {
+  unplugged = Spot.all.filter(spot => is_unplugged(spot, mishaps))
+  steady = Spot.all.filter(spot => not is_unplugged(spot, mishaps))
+
+  with Wire = silo_of(Spot.all.map(spot => spot.id)) {
+    for mishap in mishaps { Wire.schedule(mishap.tick, mishap.event()) }
+    survey = find_probes() catch :shorted {
+      expect mishaps.any(mishap => mishap.trouble is :short(_))
+      return
+    }
+
+    expect_survivors(survey, steady.map(spot => spot.id), unplugged.map(spot => spot.id))
+  }
+}
+
+fn is_unplugged(spot: Spot, mishaps: [Mishap]) -> Bool {
+  mishaps.any(mishap => mishap.trouble == :unplug(spot))
+}
+
+// A device that answers every reset, and then breaks the protocol.
+type Habit = says_nothing | holds_low | forks_everywhere
+type Broken { habit: Habit, slots: Int = 0 }
+
+Broken is Wire {
+  fn reset(edit self) -> Presence {
+    @slots = 0
+    :present
+  }
+
+  fn slot(edit self, level: Bool) -> Bool {
+    at = @slots - 8
+    @slots += 1
+    match @habit {
+      :says_nothing => level
+      :holds_low => false
+      :forks_everywhere => level and (at < 0 or at % 3 == 2 or at == 3 * 64)
+    }
+  }
+}
+
+test "a device that only answers resets isn't a probe" with Wire = Broken { habit: :says_nothing } {
+  expect find_probes(max_passes: 1) == Survey {}
+}
+
+test "a broken device can't keep a search going" {
+  with Wire = Broken { habit: each(Habit.holds_low, :forks_everywhere) } {
+    expect find_probes(max_passes: 50) fails :too_many_passes(50)
+  }
+}
