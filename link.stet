@@ -20,6 +20,14 @@ pub fn send(bits: u64, count: Int) fails Disturbed {
 // Leaves the wire alone for a slot, and returns whether a probe pulled it low.
 pub fn is_pulled_low() -> Bool { not Wire.slot(true) }
 
+pub fn receive(count: Int) -> u64 {
+  require 0 <= count <= 64
+
+  var bits: u64 = 0
+  for _ in 0..count { bits = (bits <<% 1) | u64(Wire.slot(true)) }
+  bits
+}
+
 // A probe ends each exchange with a high slot and then a low one. A silent wire can't give the low
 // slot, and a shorted one can't give the high slot, so this shows that the probe was there to the
 // end.

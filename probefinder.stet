@@ -4,11 +4,15 @@ pub module
 
 must not panic
 
+import ./link
 import ./pass
+import ./protocol { command_size, read_command, reading_size, serial_size }
+import ./reading
 import ./serial
 
 pub type Serial = serial.Serial
 pub type ProbeId = serial.ProbeId
+pub type Temperature = reading.Temperature
 
 // What the wire did after a reset pulse.
 pub type Presence = present | silent | shorted
@@ -69,4 +73,36 @@ pub fn find_probes(max_passes: Size = 100_000) -> Survey fails SearchError uses 
 
 fn Survey.record(edit self, bits: u64) {
   if Serial.from_bits(bits) is some(found) { @probes.push(found) } else { @refused.push(bits) }
+}
+
+pub table ReadError | message: Str {
+  shorted           | "the wire is shorted"
+  disturbed         | "something else pulled the wire low during the reading"
+  no_answer         | "the probe didn't answer, or dropped out before it had finished"
+  bad_checksum      | "the reading failed its checksum"
+}
+
+pub ReadError is Shown {
+  fn text(self) -> Text { @message }
+}
+
+// Asks one probe for its temperature, once. It's safe to ask again after any failure.
+pub fn read_temperature(probe: Serial) -> Temperature fails ReadError uses Wire {
+  match Wire.reset() {
+    :present => {}
+    :silent => fail ReadError.no_answer
+    :shorted => fail ReadError.shorted
+  }
+
+  answer = request_reading(probe) catch _ { fail ReadError.disturbed }
+  bits = answer else fail ReadError.no_answer
+  reading.decode(probe.bits, bits) else fail ReadError.bad_checksum
+}
+
+// Returns none if the probe didn't sign off.
+fn request_reading(probe: Serial) -> u32? {
+  link.send(read_command, command_size)
+  link.send(probe.bits, serial_size)
+  bits = u32.wrap(link.receive(reading_size))
+  if link.hears_sign_off() { bits } else { none }
 }

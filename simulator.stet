@@ -2,11 +2,14 @@
 
 pub module
 
-import ./probefinder { Presence, Wire }
-import ./protocol { Place, command_size, has_bit, search_command, serial_size }
+import ./probefinder { Presence, Temperature, Wire }
+import ./protocol {
+  Place, command_size, has_bit, read_command, reading_size, search_command, serial_size,
+}
+import ./reading
 
 // The serial number is raw bits, so that a probe can have a damaged one.
-pub data Probe { serial: u64 }
+pub data Probe { serial: u64, temperature: Temperature = Temperature { hundredths: 0 } }
 
 // Something that happens to the wire. Its times are in ticks, and each reset or slot is one tick.
 pub type Event =
@@ -23,6 +26,8 @@ type Phase =
   | search_bit(Place)
   | search_complement(Place)
   | search_choice(Place)
+  | address(Place)
+  | reading(Place)
   | pause
   | sign_off
 
@@ -123,8 +128,10 @@ fn Silo.is_pulling_low(self) -> Bool {
   match @phase {
     :search_bit(place) => not has_bit(lowest.serial, place)
     :search_complement(place) => has_bit(highest.serial, place)
+    :reading(place) =>
+      @listeners().any(probe => not has_bit(reading.encode(probe.serial, probe.temperature), place))
     :sign_off => true
-    :idle | :command(_) | :search_choice(_) | :pause => false
+    :idle | :command(_) | :search_choice(_) | :address(_) | :pause => false
   }
 }
 
@@ -139,6 +146,11 @@ fn Silo.hear(edit self, level: Bool) -> Phase {
       @silence_others(place, level)
       if place > 0 { :search_bit(place - 1) } else { :pause }
     }
+    :address(place) => {
+      @silence_others(place, level)
+      if place > 0 { :address(place - 1) } else { :reading(reading_size - 1) }
+    }
+    :reading(place) => if place > 0 { :reading(place - 1) } else { :pause }
     :pause => :sign_off
     :sign_off => :idle
   }
@@ -150,7 +162,8 @@ fn after_command_bit(incoming: Incoming, level: Bool) -> Phase {
     return :command(Incoming { bits, count: incoming.count + 1 })
   }
 
-  if bits == search_command { :search_bit(serial_size - 1) } else { :idle }
+  if bits == search_command { return :search_bit(serial_size - 1) }
+  if bits == read_command { :address(serial_size - 1) } else { :idle }
 }
 
 // Silences the probes whose serial number doesn't have this bit, until the next reset.

@@ -1,7 +1,10 @@
-import probefinder { ProbeId, Serial, Survey }
+import probefinder { ProbeId, Serial, Survey, Temperature }
 import probefinder/simulator { Event, Probe, Silo }
 
-pub fn probe(id: ProbeId) -> Probe { Probe { serial: Serial(id).bits } }
+// Neighboring probes get very different temperatures.
+pub fn probe(id: ProbeId) -> Probe {
+  Probe { serial: Serial(id).bits, temperature: Temperature { hundredths: i16.wrap(id *% 40_503) } }
+}
 
 pub fn silo_of(ids: [ProbeId]) -> Silo { Silo(ids.map(id => probe(id))) }
 

@@ -1,6 +1,6 @@
 // Compares the simulator with a slow and plain one, in which every probe listens for itself.
 
-import probefinder { Presence, Wire, find_probes }
+import probefinder { Presence, Serial, Wire, find_probes, read_temperature }
 import probefinder/simulator { Event, Probe, Silo }
 import ./helpers { Mishap, Spot, probe }
 
@@ -12,12 +12,27 @@ fn bits_of(number: u64, count: Int) -> List<Bool> {
 }
 
 const search_bits = bits_of(0xf0, 8)
+const read_bits = bits_of(0x55, 8)
 
 // Returns the level that the probe leaves the wire at in the next slot.
 fn PlainProbe.level(self) -> Bool {
   heard = @heard else return true
-  if heard.size < 8 or heard[..8] != search_bits { return true }
-  search_level(bits_of(@probe.serial, 64), heard[8..])
+  serial = bits_of(@probe.serial, 64)
+  if heard.size >= 8 and heard[..8] == search_bits { return search_level(serial, heard[8..]) }
+  if heard.size < 72 or heard[..72] != read_bits + serial { return true }
+
+  value = bits_of(u16.wrap(@probe.temperature.hundredths), 16)
+  answer = value + checksum_of(serial[..48] + value) + [true, false]
+  answer.get(heard.size - 72) else true
+}
+
+fn checksum_of(message: [Bool]) -> List<Bool> {
+  var crc: u16 = 0xffff
+  for bit in message {
+    crc = (crc <<% 1) ^ (if (crc >= 0x8000) != bit { 0x1021 } else { 0 })
+  }
+
+  bits_of(crc, 16)
 }
 
 fn search_level(serial: [Bool], heard: [Bool]) -> Bool {
@@ -88,8 +103,16 @@ Both is Wire {
 
 type Spots = List<Spot> where it.size <= 8
 
-test "the simulator agrees with the plain one" (spots: Spots, mishaps: List<Mishap>) {
+test "the simulator agrees with the plain one in a search" (spots: Spots, mishaps: List<Mishap>) {
   with Wire = Both(spots.map(spot => probe(spot.id)), mishaps) {
     _ = find_probes() catch :shorted { return }
+  }
+}
+
+test "the simulator agrees with the plain one in readings" (spots: Spots, mishaps: List<Mishap>) {
+  with Wire = Both(spots.map(spot => probe(spot.id)), mishaps) {
+    for spot in Spot.all[..] + Spot.all {
+      _ = read_temperature(Serial(spot.id)) catch _ { continue }
+    }
   }
 }

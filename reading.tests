@@ -1,0 +1,31 @@
+const serial_bits: u64 = 0x0000_0000_002a_8b38
+
+test "a temperature is shown in degrees" {
+  (hundredths, text) =
+    each((2150, "21.50 °C"), (0, "0.00 °C"), (-5, "-0.05 °C"), (-32_768, "-327.68 °C"))
+
+  expect "{Temperature { hundredths: i16(hundredths) }}" == text
+}
+
+expect encode(serial_bits, Temperature { hundredths: -5 }) == 0xfffb_2db2
+
+test "a reading decodes to its temperature" (serial: u64, temperature: Temperature) {
+  expect decode(serial, encode(serial, temperature)) == temperature
+}
+
+test "a reading with one, two or three wrong bits is refused" {
+  bits = encode(serial_bits, Temperature { hundredths: 2150 })
+  for a in 0..32 {
+    for b in 0..=a {
+      for c in 0..=b {
+        damage = (u32(1) << a) | (u32(1) << b) | (u32(1) << c)
+        expect decode(serial_bits, bits ^ damage) is none
+      }
+    }
+  }
+}
+
+test "a reading from a neighboring probe is refused" (temperature: Temperature) {
+  neighbor = serial_bits ^ (u64(1) << each(16..64))
+  expect decode(serial_bits, encode(neighbor, temperature)) is none
+}

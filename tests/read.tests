@@ -1,0 +1,70 @@
+// Reading a probe's temperature.
+
+import probefinder { ProbeId, ReadError, Serial, Temperature, Wire, read_temperature }
+import probefinder/simulator { Probe, Silo }
+import ./helpers { probe, silo_of }
+
+// A reading is a reset, the command, the serial number, the probe's answer and its sign-off.
+const answer_tick = 1 + 8 + 64
+const sign_off_tick = answer_tick + 32
+const ticks_per_reading = sign_off_tick + 2
+
+test "each probe gives its own temperature" (temperatures: Map<ProbeId, Temperature>) {
+  probes = temperatures.map((id, temperature) => Probe { serial: Serial(id).bits, temperature })
+  with Wire = Silo(probes) {
+    for id, temperature in temperatures { expect read_temperature(Serial(id)) == temperature }
+    expect Wire.ticks() == probes.size * ticks_per_reading
+  }
+}
+
+test "a probe that isn't there gives no answer" {
+  with Wire = silo_of(each<List<ProbeId>>([], [1, 3])) {
+    expect read_temperature(Serial(2)) fails :no_answer
+  }
+}
+
+test "a probe that drops out at any tick gives no answer" (id: ProbeId) {
+  for tick in 0..ticks_per_reading {
+    with Wire = silo_of([id, id ^ 1]) {
+      Wire.schedule(tick, :unplug(Serial(id).bits))
+      expect read_temperature(Serial(id)) fails :no_answer
+    }
+  }
+}
+
+test "a reading that a short has changed is refused, and can be asked for again" {
+  // Every bit of this temperature is a 1, so a short always changes it.
+  temperature = Temperature { hundredths: -1 }
+  with Wire = Silo([Probe { serial: Serial(5).bits, temperature }]) {
+    Wire.schedule(answer_tick + each(0..16), :short(each(1..=16)))
+    expect read_temperature(Serial(5)) fails :bad_checksum
+    expect read_temperature(Serial(5)) == temperature
+  }
+}
+
+test "a short of any length at any tick gives no wrong temperature" {
+  for tick in 0..ticks_per_reading {
+    for ticks in 1..=ticks_per_reading - tick {
+      with Wire = silo_of([4, 5]) {
+        Wire.schedule(tick, :short(ticks))
+        temperature = read_temperature(Serial(5)) catch _ { continue }
+        expect temperature == probe(5).temperature
+      }
+    }
+  }
+}
+
+test "a lasting short is reported" with Wire = silo_of([5]) {
+  (tick, error) =
+    each((0, ReadError.shorted), (1, ReadError.disturbed), (answer_tick, ReadError.disturbed))
+  Wire.schedule(tick, :short(1_000_000))
+  expect read_temperature(Serial(5)) fails error
+}
+
+test "two probes with one serial number garble each other" {
+  with Wire = Silo([probe(5), Probe { ..probe(5), temperature: probe(6).temperature }]) {
+    expect read_temperature(Serial(5)) fails :bad_checksum
+  }
+}
+
+expect "{ReadError.bad_checksum}" == "the reading failed its checksum"
