@@ -1,3 +1,53 @@
 # probefinder
 
-Finds and reads the temperature probes that hang from one wire in a grain silo.
+A bus driver for the temperature probes that hang from one wire in a grain silo, and a simulated silo to run it on. It discovers the probes by walking the tree of their serial numbers, copes with those that drop out, and reads their temperatures.
+
+Add it to a program with `stet add DIR silo/probefinder`, where DIR is this folder.
+
+```stet
+import silo/probefinder { Serial, Temperature, Wire, find_probes, read_temperature }
+import silo/probefinder/simulator { Probe, Silo }
+
+fn main() {
+  var silo = Silo([
+    Probe { serial: Serial(7).bits, temperature: Temperature { hundredths: 1825 } },
+    Probe { serial: Serial(42).bits, temperature: Temperature { hundredths: -150 } },
+  ])
+
+  with Wire = edit silo {
+    for serial in find_probes().probes {
+      temperature = read_temperature(serial) catch error {
+        Console.print("{serial}: {error}")
+        continue
+      }
+
+      Console.print("{serial}: {temperature}")
+    }
+  }
+}
+```
+
+demo/main.stet surveys a silo in which several things go wrong. Build it with `stet build demo/main.stet -o tmp/demo`, and run `tmp/demo`.
+
+| Name | What it does |
+|-|-|
+| `find_probes(max_passes = 100_000)` | Returns `probes`, in rising order, and `refused`, the bits of each serial number that failed its checksum. It fails with `:shorted` or `:too_many_passes`. |
+| `read_temperature(serial)` | Returns hundredths of a degree Celsius. It fails with `:no_answer`, `:bad_checksum`, `:disturbed` or `:shorted`, and is safe to try again. |
+| `Serial(id)`, `Serial.from_bits(bits)` | Make a serial number from a 48-bit id, or check a saved one's `bits`. |
+| `Wire` | The port that the driver uses. To drive another bus, provide its `reset()` and `slot(level)`. |
+| `Silo(probes)` | A simulated `Wire`. It counts bus time in `resets` and `slots`, each of which is one tick. |
+| `silo.schedule(after, event)` | After that many ticks, does `:unplug(bits)`, `:plug(probe)` or `:short(ticks)`. |
+
+## The protocol
+The wire rests high, and anyone who pulls it low wins. Every exchange begins with a reset and an 8-bit command, and every field goes highest bit first. A serial number is a 48-bit id and its CRC-16/CCITT-FALSE.
+
+| Command | What follows | Slots in all |
+|-|-|-|
+| Search, `0xf0` | For each of the 64 bits, the probes send the bit and its complement. The driver sends its choice, and those that differ go quiet. | 202 |
+| Read, `0x55` | The driver sends a serial number. That probe sends a signed 16-bit temperature, and the CRC of its id and that temperature. | 106 |
+
+The probe ends both with a *sign-off*, a high slot and then a low one, which neither a silent wire nor a shorted one can give. The driver also listens to each bit that it sends, and abandons the exchange if the wire differs.
+
+Between passes the driver remembers one number, the *floor*. A pass goes to the lowest serial number that isn't below the floor, and the deepest branch that it passed over is the next floor. If its branch has died, it takes the next live one that it can reach, or else stops early and leaves that to the next pass.
+
+test/stress.stet finds and reads 5,000 probes in about 40 ms, and 100,000 in about a second.

@@ -1,0 +1,76 @@
+// Finds and reads thousands of probes, first on a healthy wire and then while half of them drop
+// out. The number of probes is an optional argument.
+
+import probefinder { Serial, Temperature, Wire, find_probes, read_temperature }
+import random
+import probefinder/simulator { Probe, Silo }
+
+const ticks_per_pass = 203
+
+fn check(is_true: Bool, rule: Str) {
+  if not is_true { panic("broken: {rule}") }
+}
+
+fn random_probes(count: Size, edit rng: random.Rng) -> List<Probe> {
+  var ids = Set<u64>()
+  while ids.size < count { _ = ids.add(rng.next() >> 16) }
+  ids.keys().sorted().map(id => Probe {
+    serial: Serial(id).bits,
+    temperature: Temperature { hundredths: i16.wrap(rng.next()) },
+  })
+}
+
+fn run_healthy(probes: [Probe]) {
+  start = Clock.monotonic()
+  var silo = Silo(probes)
+  survey = with Wire = edit silo { find_probes() }
+  check(
+    survey.probes.map(serial => serial.bits) == probes.map(probe => probe.serial),
+    "all are found",
+  )
+  check(silo.resets == probes.size, "one pass per probe")
+
+  with Wire = edit silo {
+    for at, serial in survey.probes {
+      check(read_temperature(serial) == probes[at].temperature, "each reading is right")
+    }
+  }
+
+  Console.print("healthy: found and read {probes.size} probes in {Clock.monotonic() - start}")
+}
+
+fn run_with_dropouts(probes: [Probe], edit rng: random.Rng) {
+  start = Clock.monotonic()
+  var silo = Silo(probes), steady = List<u64>()
+  for probe in probes {
+    if rng.chance(0.5) {
+      steady.push(probe.serial)
+    } else {
+      silo.schedule(rng.below(probes.size * ticks_per_pass / 2), :unplug(probe.serial))
+    }
+  }
+
+  survey = with Wire = edit silo { find_probes() }
+  found = Set.of(survey.probes.map(serial => serial.bits))
+  check(found.size == survey.probes.size, "none is reported twice")
+  check(steady.all(bits => found.has(bits)), "every steady probe is found")
+  check(Set.of(probes.map(probe => probe.serial)).has_all(found), "none is invented")
+  check(silo.resets <= probes.size, "at most one pass per probe")
+
+  Console.print(
+    "dropouts: found {found.size} in {silo.resets} passes, in {Clock.monotonic() - start}"
+  )
+}
+
+fn main() {
+  count = match Env.args() {
+    [] => 5000
+    [argument] if argument.to_int() is some(number) and 1 <= number <= 100_000 => number
+    else => panic("the argument is a number of probes, from 1 to 100000")
+  }
+
+  var rng = random.new(1)
+  probes = random_probes(count, edit rng)
+  run_healthy(probes)
+  run_with_dropouts(probes, edit rng)
+}
