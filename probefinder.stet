@@ -2,7 +2,7 @@
 
 pub module
 
-must not panic
+must only panic explicitly
 
 import ./link
 import ./pass

@@ -2,6 +2,8 @@
 
 pub module
 
+must only panic explicitly
+
 import ./probefinder { Presence, Temperature, Wire }
 import ./protocol {
   Place, command_size, has_bit, read_command, reading_size, search_command, serial_size,
