@@ -32,6 +32,9 @@ pub fn receive(count: Int) -> u64 {
 // slot, and a shorted one can't give the high slot, so this shows that the probe was there to the
 // end.
 pub fn hears_sign_off() -> Bool fails Disturbed {
+  claim (succeeds and result) == (Wire.slot.calls.map(call => call.result) == [true, false])
+  claim before Wire.slot(level) { level }
+
   send_bit(true)
   is_pulled_low()
 }

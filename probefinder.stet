@@ -54,6 +54,17 @@ pub SearchError is Shown {
 // A healthy wire takes one pass per probe. A broken device can look like an endless supply of
 // probes, so the search fails if it needs more than max_passes.
 pub fn find_probes(max_passes: Size = 100_000) -> Survey fails SearchError uses Wire {
+  claim terminates
+  claim Wire.reset.calls.size <= max_passes
+  claim (fails :shorted) == (Wire.reset returned :shorted)
+  claim if fails :too_many_passes(_) { Wire.reset.calls.size == max_passes }
+
+  // A wire that nothing pulls low has no probes, and nor has one that stays low.
+  claim if succeeds
+      and (Wire.slot(true) never returned false or Wire.slot(true) never returned true) {
+    result == Survey {}
+  }
+
   var survey = Survey {}, floor: u64 = 0
   for _ in 0..max_passes {
     match Wire.reset() {
@@ -88,6 +99,14 @@ pub ReadError is Shown {
 
 // Asks one probe for its temperature, once. It's safe to ask again after any failure.
 pub fn read_temperature(probe: Serial) -> Temperature fails ReadError uses Wire {
+  claim terminates
+
+  // A temperature is given only if it came with its checksum, from a probe that then signed off.
+  claim if succeeds { link.hears_sign_off returned true }
+  claim if succeeds {
+    last link.receive returned bits and reading.encode(probe.bits, result) == u32.wrap(bits)
+  }
+
   match Wire.reset() {
     :present => {}
     :silent => fail ReadError.no_answer

@@ -21,6 +21,8 @@ pub fn encode(serial_bits: u64, temperature: Temperature) -> u32 {
 
 // Returns none if the bits fail their checksum.
 pub fn decode(serial_bits: u64, bits: u32) -> Temperature? {
+  claim every sent: Temperature { (result == sent) == (bits == encode(serial_bits, sent)) }
+
   temperature = Temperature { hundredths: i16.wrap(bits >> 16) }
   if encode(serial_bits, temperature) == bits { temperature } else { none }
 }
