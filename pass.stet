@@ -12,10 +12,17 @@ pub data Pass {
 
 // Looks for the lowest serial number that isn't below the floor. The wire has just been reset.
 pub fn run(floor: u64) -> Pass fails Disturbed {
+  claim if succeeds and result.bits is some(bits) { floor <= bits }
+  claim if succeeds and result.next_floor is some(next) {
+    floor < next and (result.bits else 0) < next
+  }
+
   link.send(search_command, command_size)
 
   var walk = Walk(floor)
   for place in reverse 0..serial_size {
+    invariant walk.floor == floor and walk.is_in_order(place)
+
     bit = walk.choose(place, read_branches())
       else return Pass { bits: none, next_floor: walk.next_floor }
     link.send_bit(bit)

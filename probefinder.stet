@@ -65,8 +65,13 @@ pub fn find_probes(max_passes: Size = 100_000) -> Survey fails SearchError uses 
     result == Survey {}
   }
 
+  // No probe is reported twice.
+  claim if succeeds { is_rising(result.probes) }
+
   var survey = Survey {}, floor: u64 = 0
   for _ in 0..max_passes {
+    invariant is_rising(survey.probes) and every found in survey.probes { found.bits < floor }
+
     match Wire.reset() {
       :present => {}
       :silent => return survey
@@ -80,6 +85,12 @@ pub fn find_probes(max_passes: Size = 100_000) -> Survey fails SearchError uses 
   }
 
   fail SearchError.too_many_passes(max_passes)
+}
+
+spec fn is_rising(probes: [Serial]) -> Bool {
+  every later in 0..probes.size {
+    every earlier in 0..later { probes[earlier].bits < probes[later].bits }
+  }
 }
 
 fn Survey.record(edit self, bits: u64) {

@@ -7,13 +7,13 @@
 // Backing out of a dead branch therefore needs nothing special. The pass stops, and the next one
 // starts from the branch that it last passed over.
 
-import ./protocol { Place }
+import ./protocol { Place, has_bit }
 
 // Whether any listening probe has a 0 as its next bit, and whether any has a 1.
 pub data Branches { zero: Bool, one: Bool }
 
 pub type Walk {
-  floor: u64,
+  pub readonly floor: u64,
 
   // The bits that have been chosen, with zeros below them.
   pub readonly path: u64 = 0,
@@ -24,8 +24,34 @@ pub type Walk {
 
 pub fn Walk.new(floor: u64) -> Walk { Walk { floor } }
 
+// Returns a word whose low `count` bits are set.
+pub spec fn low_bits(count: Int) -> u64 {
+  if count <= 0 { 0 } else if count >= 64 { u64.max_value() } else { (u64(1) << count) - 1 }
+}
+
+// Whether these bits lie under the path, when its last `undecided` bits are still to be chosen.
+pub spec fn Walk.leads_to(self, bits: u64, undecided: Int) -> Bool {
+  (bits & ~low_bits(undecided)) == @path
+}
+
+// Whether the path can still reach the floor, and the next floor is above all that it leads to.
+pub spec fn Walk.is_in_order(self, undecided: Int) -> Bool {
+  highest = @path | low_bits(undecided)
+  (@path & low_bits(undecided)) == 0
+    and @floor <= highest
+    and (if @next_floor is some(next) { highest < next } else { true })
+}
+
+// Whether a later pass will cover these bits.
+pub spec fn Walk.defers(self, bits: u64) -> Bool { @next_floor is some(next) and next <= bits }
+
 // Returns the bit to send at this place, or none if the branch is dead. Places go from 63 to 0.
 pub fn Walk.choose(edit self, place: Place, branches: Branches) -> Bool? {
+  proved require @is_in_order(place + 1)
+
+  claim @floor == old @floor
+  claim if result is none { identical(self, old self) } else { @is_in_order(place) }
+
   one_branch = @path | (u64(1) << place)
 
   // All of the 0 branch lies below the start of the 1 branch.
