@@ -65,12 +65,22 @@ pub fn find_probes(max_passes: Size = 100_000) -> Survey fails SearchError uses 
     result == Survey {}
   }
 
+  // Every probe that stays connected is reported, whatever else happens on the wire.
+  claim every probe: Serial {
+    if succeeds and Wire.reset never returned :silent and pass.has_always_answered(probe.bits) {
+      result.probes.has(probe)
+    }
+  }
+
   // No probe is reported twice.
   claim if succeeds { is_rising(result.probes) }
 
   var survey = Survey {}, floor: u64 = 0
   for _ in 0..max_passes {
     invariant is_rising(survey.probes) and every found in survey.probes { found.bits < floor }
+    invariant every probe: Serial {
+      if probe.bits < floor and pass.has_always_answered(probe.bits) { survey.probes.has(probe) }
+    }
 
     match Wire.reset() {
       :present => {}

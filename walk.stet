@@ -24,6 +24,11 @@ pub type Walk {
 
 pub fn Walk.new(floor: u64) -> Walk { Walk { floor } }
 
+// Whether the probe with this serial number is among those that answered at this place.
+pub spec fn Branches.include(self, bits: u64, place: Place) -> Bool {
+  if has_bit(bits, place) { @one } else { @zero }
+}
+
 // Returns a word whose low `count` bits are set.
 pub spec fn low_bits(count: Int) -> u64 {
   if count <= 0 { 0 } else if count >= 64 { u64.max_value() } else { (u64(1) << count) - 1 }
@@ -31,7 +36,7 @@ pub spec fn low_bits(count: Int) -> u64 {
 
 // Whether these bits lie under the path, when its last `undecided` bits are still to be chosen.
 pub spec fn Walk.leads_to(self, bits: u64, undecided: Int) -> Bool {
-  (bits & ~low_bits(undecided)) == @path
+  ((bits ^ @path) & ~low_bits(undecided)) == 0
 }
 
 // Whether the path can still reach the floor, and the next floor is above all that it leads to.
@@ -51,6 +56,23 @@ pub fn Walk.choose(edit self, place: Place, branches: Branches) -> Bool? {
 
   claim @floor == old @floor
   claim if result is none { identical(self, old self) } else { @is_in_order(place) }
+
+  // The bit that is sent is the one that is added to the path.
+  claim if result is some(bit) { has_bit(@path, place) == bit }
+  claim every bits: u64 {
+    @leads_to(bits, place + 1) == (old self).leads_to(bits, place + 1)
+  }
+
+  // A probe that answers either stays on the path or is left for a later pass.
+  claim every bits: u64 {
+    if (old self).defers(bits) { @defers(bits) }
+  }
+
+  claim every bits: u64 {
+    if @floor <= bits and @leads_to(bits, place + 1) and branches.include(bits, place) {
+      @defers(bits) or (result is not none and @leads_to(bits, place))
+    }
+  }
 
   one_branch = @path | (u64(1) << place)
 
