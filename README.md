@@ -44,7 +44,7 @@ The wire rests high, and anyone who pulls it low wins. Every exchange begins wit
 | Command | What follows | Slots in all |
 |-|-|-|
 | Search, `0xf0` | For each of the 64 bits, the probes send the bit and its complement. The driver sends its choice, and those that differ go quiet. | 202 |
-| Read, `0x55` | The driver sends a serial number. That probe sends a signed 16-bit temperature, and the CRC of its id and that temperature. | 106 |
+| Read, `0x55` | The driver sends a serial number. That probe sends a signed 16-bit temperature, a 1, and the CRC of its id and that temperature. | 107 |
 
 The probe ends both with a *sign-off*, a high slot and then a low one, which neither a silent wire nor a shorted one can give. The driver also listens to each bit that it sends, and abandons the exchange if the wire differs.
 

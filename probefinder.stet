@@ -125,7 +125,7 @@ pub fn read_temperature(probe: Serial) -> Temperature fails ReadError uses Wire 
   // A temperature is given only if it came with its checksum, from a probe that then signed off.
   claim if succeeds { link.hears_sign_off returned true }
   claim if succeeds {
-    last link.receive returned bits and reading.encode(probe.bits, result) == u32.wrap(bits)
+    last link.receive returned bits and reading.encode(probe.bits, result) == bits
   }
 
   match Wire.reset() {
@@ -140,9 +140,9 @@ pub fn read_temperature(probe: Serial) -> Temperature fails ReadError uses Wire 
 }
 
 // Returns none if the probe didn't sign off.
-fn request_reading(probe: Serial) -> u32? {
+fn request_reading(probe: Serial) -> u64? {
   link.send(read_command, command_size)
   link.send(probe.bits, serial_size)
-  bits = u32.wrap(link.receive(reading_size))
+  bits = link.receive(reading_size)
   if link.hears_sign_off() { bits } else { none }
 }

@@ -1,4 +1,7 @@
-// A probe's reading: 16 bits of temperature, and then a 16-bit checksum.
+// A probe's reading: 16 bits of temperature, a 1, and then a 16-bit checksum.
+//
+// The checksum is only sure to notice damage that lies within 16 bits. A short that reaches both
+// halves has to cross the 1 between them, so no single short can pass for another temperature.
 
 import ./checksum { crc16 }
 
@@ -14,15 +17,16 @@ pub Temperature is Shown {
 
 // Returns what the probe with this serial number sends. The checksum covers the probe's id too,
 // although that isn't sent again, so that a reading from the wrong probe fails it.
-pub fn encode(serial_bits: u64, temperature: Temperature) -> u32 {
+pub fn encode(serial_bits: u64, temperature: Temperature) -> u64 {
   value = u16.wrap(temperature.hundredths)
-  (u32(value) << 16) | u32(crc16((serial_bits & ~0xffff) | u64(value), 8))
+  checksum = crc16((serial_bits & ~0xffff) | u64(value), 8)
+  (u64(value) << 17) | (1 << 16) | u64(checksum)
 }
 
 // Returns none if the bits fail their checksum.
-pub fn decode(serial_bits: u64, bits: u32) -> Temperature? {
+pub fn decode(serial_bits: u64, bits: u64) -> Temperature? {
   claim every sent: Temperature { (result == sent) == (bits == encode(serial_bits, sent)) }
 
-  temperature = Temperature { hundredths: i16.wrap(bits >> 16) }
+  temperature = Temperature { hundredths: i16.wrap(bits >> 17) }
   if encode(serial_bits, temperature) == bits { temperature } else { none }
 }

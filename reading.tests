@@ -7,7 +7,7 @@ test "a temperature is shown in degrees" {
   expect "{Temperature { hundredths: i16(hundredths) }}" == text
 }
 
-expect encode(serial_bits, Temperature { hundredths: -5 }) == 0xfffb_2db2
+expect encode(serial_bits, Temperature { hundredths: -5 }) == ((0xfffb << 17) | 0x1_2db2)
 
 test "a reading decodes to its temperature" (serial: u64, temperature: Temperature) {
   expect decode(serial, encode(serial, temperature)) == temperature
@@ -15,10 +15,10 @@ test "a reading decodes to its temperature" (serial: u64, temperature: Temperatu
 
 test "a reading with one, two or three wrong bits is refused" {
   bits = encode(serial_bits, Temperature { hundredths: 2150 })
-  for a in 0..32 {
+  for a in 0..33 {
     for b in 0..=a {
       for c in 0..=b {
-        damage = (u32(1) << a) | (u32(1) << b) | (u32(1) << c)
+        damage = (u64(1) << a) | (u64(1) << b) | (u64(1) << c)
         expect decode(serial_bits, bits ^ damage) is none
       }
     }
@@ -28,4 +28,13 @@ test "a reading with one, two or three wrong bits is refused" {
 test "a reading from a neighboring probe is refused" (temperature: Temperature) {
   neighbor = serial_bits ^ (u64(1) << each(16..64))
   expect decode(serial_bits, encode(neighbor, temperature)) is none
+}
+
+// Whether a CRC notices some damage doesn't depend on the message, so one reading stands for all.
+test "any damage to just the temperature, or just the checksum, is refused" {
+  bits = encode(serial_bits, Temperature { hundredths: 2150 })
+  for damage in 1..1 << 16 {
+    expect decode(serial_bits, bits ^ u64(damage)) is none
+    expect decode(serial_bits, bits ^ (u64(damage) << 17)) is none
+  }
 }

@@ -6,7 +6,7 @@ import ./helpers { probe, silo_of }
 
 // A reading is a reset, the command, the serial number, the probe's answer and its sign-off.
 const answer_tick = 1 + 8 + 64
-const sign_off_tick = answer_tick + 32
+const sign_off_tick = answer_tick + 33
 const ticks_per_reading = sign_off_tick + 2
 
 test "each probe gives its own temperature" (temperatures: Map<ProbeId, Temperature>) {
@@ -43,12 +43,14 @@ test "a reading that a short has changed is refused, and can be asked for again"
 }
 
 test "a short of any length at any tick gives no wrong temperature" {
+  // For the second id, a temperature of zero has a checksum of zero.
+  id: ProbeId = each(5, 0x84c0)
   for tick in 0..ticks_per_reading {
     for ticks in 1..=ticks_per_reading - tick {
-      with Wire = silo_of([4, 5]) {
+      with Wire = silo_of([id, id ^ 1]) {
         Wire.schedule(tick, :short(ticks))
-        temperature = read_temperature(Serial(5)) catch _ { continue }
-        expect temperature == probe(5).temperature
+        temperature = read_temperature(Serial(id)) catch _ { continue }
+        expect temperature == probe(id).temperature
       }
     }
   }
