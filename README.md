@@ -51,3 +51,19 @@ The probe ends both with a *sign-off*, a high slot and then a low one, which nei
 Between passes the driver remembers one number, the *floor*. A pass goes to the lowest serial number that isn't below the floor, and the deepest branch that it passed over is the next floor. If its branch has died, it takes the next live one that it can reach, or else stops early and leaves that to the next pass.
 
 test/stress.stet finds and reads 5,000 probes in about 40 ms, and 100,000 in about a second.
+
+## What's proved
+These hold whatever the wire does, as long as its two operations return.
+- A search ends, after at most `max_passes` resets. It fails only if a reset finds the wire shorted, or all those passes were used.
+- A search that succeeds reports no probe twice.
+- A search that succeeds reports every probe with a good serial number that kept answering: no reset was met with silence, and whenever the path matched that probe, its next bit and its sign-off were heard. That a connected probe is heard in this way, slot by slot, is only tested.
+- Every serial number that's reported has passed its checksum. A temperature is given only if the bits received had its checksum and a sign-off followed. That the checksum is the standard CRC, and which damage it catches, are only tested.
+- A search reports nothing if the wire is always high, or always low, when the driver leaves it alone.
+- Nothing panics, unless the simulator's count of resets or slots passes 2^56. That's checked at run time.
+
+## What's only tested
+- A healthy wire takes exactly one pass per probe, and dropouts add none. So a search without shorts succeeds if `max_passes` is at least the number of probes.
+- Probes that drop out, or come back, at any tick of a search hide no others. One that drops out at any tick of its reading gives `:no_answer`.
+- A short at any tick neither hides a probe nor invents one, and gives no wrong temperature.
+- A connected probe's reading succeeds. Up to three wrong bits in a serial number or a reading are caught. Like any 16-bit checksum, it passes about one in 65,536 messages that are garbled at random.
+- The simulator agrees, slot by slot, with a plain one in which each probe listens for itself.
