@@ -59,7 +59,7 @@ These hold whatever the wire does, as long as its two operations return.
 - A search that succeeds reports every probe with a good serial number that kept answering: no reset was met with silence, and whenever the path matched that probe, its next bit and its sign-off were heard. That a connected probe is heard in this way, slot by slot, is only tested.
 - Every serial number that's reported has passed its checksum. A temperature is given only if the bits received had its checksum and a sign-off followed. That the checksum is the standard CRC, and which damage it catches, are only tested.
 - A search reports nothing if the wire is always high, or always low, when the driver leaves it alone.
-- Nothing panics, unless the simulator's count of resets or slots passes 2^56. That's checked at run time.
+- Nothing panics, unless a caller passes a number outside its type, such as an id of over 48 bits, or the simulator's count of resets or slots passes 2^56. Those are checked at run time.
 
 ## What's only tested
 - A healthy wire takes exactly one pass per probe, and dropouts add none. So a search without shorts succeeds if `max_passes` is at least the number of probes.
