@@ -1,5 +1,6 @@
 // Finds and reads thousands of probes, first on a healthy wire and then while half of them drop
-// out. The number of probes is an optional argument.
+// out. The number of probes is an optional argument. Without it, this tries a few thousand, and
+// then as many as a search allows by default.
 
 import probefinder { Serial, Temperature, Wire, find_probes, read_temperature }
 import random
@@ -63,14 +64,16 @@ fn run_with_dropouts(probes: [Probe], edit rng: random.Rng) {
 }
 
 fn main() {
-  count = match Env.args() {
-    [] => 5000
-    [argument] if argument.to_int() is some(number) and 1 <= number <= 100_000 => number
+  counts: List<Size> = match Env.args() {
+    [] => [5000, 100_000]
+    [argument] if argument.to_int() is some(number) and 1 <= number <= 100_000 => [number]
     else => panic("the argument is a number of probes, from 1 to 100000")
   }
 
-  var rng = random.new(1)
-  probes = random_probes(count, edit rng)
-  run_healthy(probes)
-  run_with_dropouts(probes, edit rng)
+  for count in counts {
+    var rng = random.new(1)
+    probes = random_probes(count, edit rng)
+    run_healthy(probes)
+    run_with_dropouts(probes, edit rng)
+  }
 }
