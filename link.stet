@@ -3,10 +3,12 @@
 import ./probefinder { Wire }
 import ./protocol { has_bit }
 
-// Something held the wire low when it should have been high, so the probes may have misheard.
+// The wire didn't have the level that the driver sent, so the probes may have misheard.
 pub data Disturbed {}
 
 pub fn send_bit(bit: Bool) fails Disturbed {
+  claim succeeds == (Wire.slot(bit) returned bit)
+
   if Wire.slot(bit) != bit { fail Disturbed {} }
 }
 

@@ -1,0 +1,42 @@
+// A wire on which the driver sends a 0, and the probes hear a 1.
+
+import probefinder { Presence, Serial, Survey, Wire, find_probes, read_temperature }
+import probefinder/simulator { Silo }
+import ./helpers { Spot, probe, silo_of }
+
+// The driver can't pull this wire low in one slot. `lost_a_zero` says whether it tried to.
+type Weak { silo: Silo, weak_slot: Int, lost_a_zero: Bool = false }
+
+Weak is Wire {
+  fn reset(edit self) -> Presence {
+    with Wire = edit @silo { Wire.reset() }
+  }
+
+  fn slot(edit self, level: Bool) -> Bool {
+    is_weak = @silo.slots == @weak_slot
+    if is_weak and not level { @lost_a_zero = true }
+    with Wire = edit @silo { Wire.slot(level or is_weak) }
+  }
+}
+
+test "a pass in which a 0 didn't get through is run again" {
+  for weak_slot in 0..3 * 202 {
+    with Wire = Weak { silo: silo_of([0, 1, Spot.h.id]), weak_slot } {
+      expect find_probes() == Survey { probes: [Serial(0), Serial(1), Serial(Spot.h.id)] }
+      expect Wire.silo.resets == 3 + Int(Wire.lost_a_zero)
+    }
+  }
+}
+
+test "a reading in which a 0 didn't get through is abandoned at once" {
+  for weak_slot in 0..107 {
+    with Wire = Weak { silo: silo_of([0, 1]), weak_slot } {
+      temperature = read_temperature(Serial(0)) catch :disturbed {
+        expect Wire.lost_a_zero and Wire.silo.slots == weak_slot + 1
+        continue
+      }
+
+      expect not Wire.lost_a_zero and temperature == probe(0).temperature
+    }
+  }
+}
