@@ -1,6 +1,6 @@
 // One pass of a search, from its command to the bottom of the tree.
 
-import ./link { Disturbed }
+import ./link { Disturbed, Exchange }
 import ./protocol { command_size, search_command, serial_size }
 import ./walk { Branches, Walk }
 
@@ -17,7 +17,7 @@ pub spec fn has_always_answered(serial: u64) -> Bool {
     if walk.leads_to(serial, place + 1) { branches.include(serial, place) }
   }
 
-  signed_off = every confirm(path) returned confirmed {
+  signed_off = every confirm(_, path) returned confirmed {
     if path == serial { confirmed is not none }
   }
 
@@ -37,7 +37,8 @@ pub fn run(floor: u64) -> Pass fails Disturbed {
     }
   }
 
-  link.send(search_command, command_size)
+  var exchange = Exchange()
+  exchange.send(search_command, command_size)
 
   var walk = Walk(floor)
   for place in reverse 0..serial_size {
@@ -48,23 +49,23 @@ pub fn run(floor: u64) -> Pass fails Disturbed {
       }
     }
 
-    bit = walk.choose(place, read_branches())
+    bit = walk.choose(place, read_branches(edit exchange))
       else return Pass { bits: none, next_floor: walk.next_floor }
-    link.send_bit(bit)
+    exchange.send_bit(bit)
   }
 
-  Pass { bits: confirm(walk.path), next_floor: walk.next_floor }
+  Pass { bits: confirm(edit exchange, walk.path), next_floor: walk.next_floor }
 }
 
 // Each probe sends its bit and then the complement, so a 0 pulls the first slot low, and a 1 the
 // second.
-fn read_branches() -> Branches {
-  zero = link.is_pulled_low()
-  one = link.is_pulled_low()
+fn read_branches(edit exchange: Exchange) -> Branches {
+  zero = exchange.is_pulled_low()
+  one = exchange.is_pulled_low()
   Branches { zero, one }
 }
 
 // Returns the path if a probe is still there at the end of it.
-fn confirm(path: u64) -> u64? fails Disturbed {
-  if link.hears_sign_off() { path } else { none }
+fn confirm(edit exchange: Exchange, path: u64) -> u64? fails Disturbed {
+  if exchange.hears_sign_off() { path } else { none }
 }

@@ -4,11 +4,12 @@ pub module
 
 must only panic explicitly
 
-import ./link
+import ./link { Exchange }
 import ./pass
 import ./protocol { command_size, read_command, reading_size, serial_size }
 import ./reading
 import ./serial
+import ./transcript { is_healthy_reading, is_whole_reading, wire_slots }
 
 pub type Serial = serial.Serial
 pub type ProbeId = serial.ProbeId
@@ -122,10 +123,21 @@ pub ReadError is Shown {
 pub fn read_temperature(probe: Serial) -> Temperature fails ReadError uses Wire {
   claim terminates
 
-  // A temperature is given only if it came with its checksum, from a probe that then signed off.
-  claim if succeeds { link.hears_sign_off returned true }
+  claim Wire.reset.calls.size == 1
+  claim before Wire.slot(_) { Wire.reset returned :present }
+
+  // A temperature is given only if this probe was addressed, and the wire then carried that
+  // temperature, its checksum and a sign-off.
   claim if succeeds {
-    last link.receive returned bits and reading.encode(probe.bits, result) == bits
+    is_whole_reading(probe.bits, reading.encode(probe.bits, result), wire_slots())
+  }
+
+  // A probe that stays connected to a healthy wire gives its temperature.
+  claim every actual: Temperature {
+    if Wire.reset returned :present
+        and is_healthy_reading(probe.bits, reading.encode(probe.bits, actual), wire_slots()) {
+      succeeds and result == actual
+    }
   }
 
   match Wire.reset() {
@@ -141,8 +153,18 @@ pub fn read_temperature(probe: Serial) -> Temperature fails ReadError uses Wire 
 
 // Returns none if the probe didn't sign off.
 fn request_reading(probe: Serial) -> u64? {
-  link.send(read_command, command_size)
-  link.send(probe.bits, serial_size)
-  bits = link.receive(reading_size)
-  if link.hears_sign_off() { bits } else { none }
+  claim if succeeds and result is some(bits) { is_whole_reading(probe.bits, bits, wire_slots()) }
+  claim every answer: u64 {
+    if answer < 1 << 33 and is_healthy_reading(probe.bits, answer, wire_slots()) {
+      succeeds and result == answer
+    }
+  }
+
+  var exchange = Exchange()
+  exchange.send(read_command, command_size)
+  exchange.send(probe.bits, serial_size)
+  bits = exchange.receive(reading_size)
+  has_signed_off = exchange.hears_sign_off()
+  proof transcript.healthy_reading_has_its_answer(probe.bits, bits, exchange.slots)
+  if has_signed_off { bits } else { none }
 }

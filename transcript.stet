@@ -1,0 +1,59 @@
+// The words in which claims say what happened on the wire.
+//
+// This is README.md's protocol, from a probe's side. It shares no constant or helper with the
+// driver or the simulator, so that a slip in one of those can't change what the claims mean.
+
+part proofs/transcript
+
+import lemmas
+import ./probefinder { Wire }
+
+// The level that the driver sent in one slot, and the level that the wire had. True is high.
+pub data Slot { sent: Bool, level: Bool }
+
+// Every slot that the function has run so far.
+pub spec fn wire_slots() -> [Slot] {
+  Wire.slot.calls.map(call => Slot { sent: call.args.level, level: call.result == true })
+}
+
+// What a probe does in one slot. It sends a 0 by pulling the wire low, and a 1 by leaving it alone.
+// If it expects one bit and hears the other, it goes quiet until the next reset.
+pub type Role = expects(Bool) | sends(Bool)
+
+// A probe's role in a reading, `at` slots after the reset. `answer` is the 33 bits that it sends.
+pub spec fn reading_role(serial: u64, answer: u64, at: Int) -> Role {
+  if at < 8 { return :expects(has_bit(0x55, 7 - at)) }
+  if at < 72 { return :expects(has_bit(serial, 71 - at)) }
+  if at < 105 { return :sends(has_bit(answer, 104 - at)) }
+  :sends(at != 106)
+}
+
+// The slot in which the driver and the probe both play their parts, and nothing else interferes.
+pub spec fn Role.clean_slot(self) -> Slot {
+  match self {
+    :expects(bit) => Slot { sent: bit, level: bit }
+    :sends(bit) => Slot { sent: true, level: bit }
+  }
+}
+
+// Whether the driver addressed this probe, and then heard this answer and the sign-off.
+pub spec fn is_whole_reading(serial: u64, answer: u64, slots: [Slot]) -> Bool {
+  slots.size == 107
+    and every at, slot in slots { slot == reading_role(serial, answer, at).clean_slot() }
+}
+
+// The level that a slot has if only the driver and this probe pull the wire low.
+pub spec fn reading_level(serial: u64, answer: u64, slots: [Slot], at: Int) -> Bool {
+  require 0 <= at < slots.size
+
+  is_listening = every earlier in 0..at {
+    reading_role(serial, answer, earlier) != :expects(not slots[earlier].level)
+  }
+
+  slots[at].sent and not (is_listening and reading_role(serial, answer, at) == :sends(false))
+}
+
+// Whether this probe stayed connected for all of these slots, and nothing else interfered.
+pub spec fn is_healthy_reading(serial: u64, answer: u64, slots: [Slot]) -> Bool {
+  every at, slot in slots { slot.level == reading_level(serial, answer, slots, at) }
+}
