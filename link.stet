@@ -87,13 +87,6 @@ pub fn Exchange.receive(edit self, count: Int) -> u64 {
 pub fn Exchange.hears_sign_off(edit self) -> Bool fails Disturbed {
   claim (succeeds and result) == (Wire.slot.calls.map(call => call.result) == [true, false])
   claim before Wire.slot(level) { level }
-  claim @slots
-    == old @slots
-      + if succeeds {
-        [Slot { sent: true, level: true }, Slot { sent: true, level: not result }]
-      } else {
-        [Slot { sent: true, level: false }]
-      }
 
   @send_bit(true)
   @is_pulled_low()

@@ -1,60 +1,73 @@
 // One pass of a search, from its command to the bottom of the tree.
 
 import ./link { Disturbed, Exchange }
+import ./probefinder { Wire }
 import ./protocol { command_size, search_command, serial_size }
+import ./transcript { Slot, is_connected, is_listening, wire_slots }
 import ./walk { Branches, Walk }
 
 pub data Pass {
   // The serial number that the pass reached, not yet checked. This is none for a dead branch.
   bits: u64?,
   next_floor: u64?,
+  slots: ProofOnly<List<Slot>>,
 }
 
-// What it means for the probe with this serial number to have stayed connected: whenever the bits
-// chosen in a pass matched its own, its next bit was heard, and in the end so was its sign-off.
-pub spec fn has_always_answered(serial: u64) -> Bool {
-  sent_its_bits = every Walk.choose(walk, place, branches) returned _ {
-    if walk.leads_to(serial, place + 1) { branches.include(serial, place) }
-  }
-
-  signed_off = every confirm(_, path) returned confirmed {
-    if path == serial { confirmed is not none }
-  }
-
-  sent_its_bits and signed_off
+// Whether the probe with this serial number was connected during every pass so far.
+pub spec fn stayed_connected(serial: u64) -> Bool {
+  every run(_) returned pass { is_connected(serial, pass.slots) }
 }
 
 // Looks for the lowest serial number that isn't below the floor. The wire has just been reset.
-pub fn run(floor: u64) -> Pass fails Disturbed {
-  claim if succeeds and result.bits is some(bits) { floor <= bits }
-  claim if succeeds and result.next_floor is some(next) {
-    floor < next and (result.bits else 0) < next
+pub fn run(floor: u64) -> Pass {
+  claim result.slots == wire_slots()
+  claim never uses Wire.reset
+  claim if succeeds and result.bits is not none {
+    Wire.slot(true) returned true and Wire.slot(true) returned false
   }
 
+  claim if result.bits is some(bits) { floor <= bits }
+  claim if result.next_floor is some(next) {
+    floor <= next and (if result.bits is some(bits) { bits < next } else { true })
+  }
+
+  // A connected probe is either reached or left for a later pass.
   claim every serial: u64 {
-    if succeeds and floor <= serial and has_always_answered(serial) {
+    if floor <= serial and is_connected(serial, result.slots) {
       result.bits == serial or (result.next_floor is some(next) and next <= serial)
     }
   }
 
   var exchange = Exchange()
-  exchange.send(search_command, command_size)
+  {
+    exchange.send(search_command, command_size)
+    proof transcript.after_command(exchange.slots)
 
-  var walk = Walk(floor)
-  for place in reverse 0..serial_size {
-    invariant walk.floor == floor and walk.is_in_order(place)
-    invariant every serial: u64 {
-      if floor <= serial and has_always_answered(serial) {
-        walk.leads_to(serial, place) or walk.defers(serial)
+    var walk = Walk(floor)
+    for place in reverse 0..serial_size {
+      invariant exchange.slots == wire_slots() and exchange.slots.size == 200 - 3 * place
+      invariant walk.floor == floor and walk.is_in_order(place)
+      invariant every serial: u64 {
+        is_listening(serial, exchange.slots) == walk.leads_to(serial, place)
       }
+
+      invariant every serial: u64 {
+        if floor <= serial and is_connected(serial, exchange.slots) {
+          walk.leads_to(serial, place) or walk.defers(serial)
+        }
+      }
+
+      bit = walk.choose(place, read_branches(edit exchange))
+        else return Pass { bits: none, next_floor: walk.next_floor, slots: exchange.slots }
+      exchange.send_bit(bit)
     }
 
-    bit = walk.choose(place, read_branches(edit exchange))
-      else return Pass { bits: none, next_floor: walk.next_floor }
-    exchange.send_bit(bit)
+    bits = confirm(edit exchange, walk.path)
+    Pass { bits, next_floor: walk.next_floor, slots: exchange.slots }
+  } catch _ {
+    // A disturbed pass is run again from the same floor.
+    Pass { bits: none, next_floor: floor, slots: exchange.slots }
   }
-
-  Pass { bits: confirm(edit exchange, walk.path), next_floor: walk.next_floor }
 }
 
 // Each probe sends its bit and then the complement, so a 0 pulls the first slot low, and a 1 the

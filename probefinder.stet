@@ -60,6 +60,12 @@ pub fn find_probes(max_passes: Size = 100_000) -> Survey fails SearchError uses 
   claim (fails :shorted) == (Wire.reset returned :shorted)
   claim if fails :too_many_passes(_) { Wire.reset.calls.size == max_passes }
 
+  // Every slot belongs to a pass, and each pass directly follows a reset of its own.
+  claim never uses Wire.slot except [pass.run]
+  claim before pass.run(_) {
+    last Wire.reset returned :present and Wire.reset.calls.size == pass.run.calls.size + 1
+  }
+
   // A wire that nothing pulls low has no probes, and nor has one that stays low.
   claim if succeeds
       and (Wire.slot(true) never returned false or Wire.slot(true) never returned true) {
@@ -68,7 +74,7 @@ pub fn find_probes(max_passes: Size = 100_000) -> Survey fails SearchError uses 
 
   // Every probe that stays connected is reported, whatever else happens on the wire.
   claim every probe: Serial {
-    if succeeds and Wire.reset never returned :silent and pass.has_always_answered(probe.bits) {
+    if succeeds and Wire.reset never returned :silent and pass.stayed_connected(probe.bits) {
       result.probes.has(probe)
     }
   }
@@ -80,7 +86,7 @@ pub fn find_probes(max_passes: Size = 100_000) -> Survey fails SearchError uses 
   for _ in 0..max_passes {
     invariant is_rising(survey.probes) and every found in survey.probes { found.bits < floor }
     invariant every probe: Serial {
-      if probe.bits < floor and pass.has_always_answered(probe.bits) { survey.probes.has(probe) }
+      if probe.bits < floor and pass.stayed_connected(probe.bits) { survey.probes.has(probe) }
     }
 
     match Wire.reset() {
@@ -89,8 +95,7 @@ pub fn find_probes(max_passes: Size = 100_000) -> Survey fails SearchError uses 
       :shorted => fail SearchError.shorted
     }
 
-    // A disturbed pass is run again from the same floor.
-    outcome = pass.run(floor) catch _ { continue }
+    outcome = pass.run(floor)
     if outcome.bits is some(bits) { survey.record(bits) }
     floor = outcome.next_floor else return survey
   }

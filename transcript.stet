@@ -57,3 +57,36 @@ pub spec fn reading_level(serial: u64, answer: u64, slots: [Slot], at: Int) -> B
 pub spec fn is_healthy_reading(serial: u64, answer: u64, slots: [Slot]) -> Bool {
   every at, slot in slots { slot.level == reading_level(serial, answer, slots, at) }
 }
+
+// A probe's role in a pass of a search, `at` slots after the reset.
+pub spec fn search_role(serial: u64, at: Int) -> Role {
+  if at < 8 { return :expects(has_bit(0xf0, 7 - at)) }
+  if at >= 200 { return :sends(at != 201) }
+
+  bit = has_bit(serial, 63 - (at - 8) / 3)
+  match (at - 8) % 3 {
+    0 => :sends(bit)
+    1 => :sends(not bit)
+    else => :expects(bit)
+  }
+}
+
+// Whether the probe has heard the search command, and then only its own bits, so far.
+pub spec fn is_listening(serial: u64, slots: [Slot]) -> Bool {
+  opaque
+  every at, slot in slots { search_role(serial, at) != :expects(not slot.level) }
+}
+
+// Whether the probe pulls the wire low in the slot that comes after these.
+pub spec fn pulls_low(serial: u64, slots: [Slot]) -> Bool {
+  is_listening(serial, slots) and search_role(serial, slots.size) == :sends(false)
+}
+
+// What it means for a probe to be connected during a pass: the wire is low whenever it pulls. The
+// wire may do anything in the other slots.
+pub spec fn is_connected(serial: u64, slots: [Slot]) -> Bool {
+  opaque
+  every at, slot in slots {
+    if pulls_low(serial, slots[..at]) { not slot.level }
+  }
+}

@@ -1,23 +1,63 @@
 // The driver's claims take it that probes behave as transcript.stet says. A description that no
 // wire could meet would make them empty, so these tests hold the simulator to it.
 
-import ./probefinder { ProbeId, Serial, Temperature, read_temperature }
+import ./probefinder { Presence, ProbeId, Serial, Temperature, find_probes, read_temperature }
 import ./reading
 import ./simulator { Probe, Silo }
+import ./tests/helpers { Mishap, Spot, probe, silo_of }
 
-fn read_on_healthy_wire(probe: Probe) -> Temperature uses Wire {
-  tested claim is_healthy_reading(
-    probe.serial,
-    reading.encode(probe.serial, probe.temperature),
-    wire_slots(),
-  )
+// Keeps the slots that followed each reset.
+type Recorder { silo: Silo, exchanges: List<List<Slot>> = [] }
 
-  read_temperature(Serial.from_bits(probe.serial) else panic("the serial number is damaged"))
+Recorder is Wire {
+  fn reset(edit self) -> Presence {
+    @exchanges.push([])
+    with Wire = edit @silo { Wire.reset() }
+  }
+
+  fn slot(edit self, sent: Bool) -> Bool {
+    level = with Wire = edit @silo { Wire.slot(sent) }
+    @exchanges[@exchanges.size - 1].push(Slot { sent, level })
+    level
+  }
+}
+
+fn recorded_reading(id: ProbeId, temperature: Temperature) -> List<Slot> {
+  spec serial = Serial(id).bits
+  tested claim is_healthy_reading(serial, reading.encode(serial, temperature), result)
+
+  var recorder = Recorder { silo: Silo([Probe { ..probe(id), temperature }, probe(id ^ 1)]) }
+  with Wire = edit recorder {
+    _ = read_temperature(Serial(id)) catch _ {}
+  }
+
+  recorder.exchanges[0]
 }
 
 test "a simulated reading is a healthy one" (id: ProbeId, temperature: Temperature) {
-  probe = Probe { serial: Serial(id).bits, temperature }
-  with Wire = Silo([probe, Probe { serial: Serial(id ^ 1).bits }]) {
-    expect read_on_healthy_wire(probe) == temperature
+  expect recorded_reading(id, temperature).size == 107
+}
+
+const spots: List<Spot> = [:a, :b, :h]
+
+fn recorded_search(mishaps: [Mishap]) -> List<List<Slot>> {
+  tested claim every spot in spots {
+    mishaps.any(mishap => mishap.trouble == :unplug(spot))
+      or every slots in result { is_connected(probe(spot.id).serial, slots) }
   }
+
+  var recorder = Recorder { silo: silo_of(spots.map(spot => spot.id)) }
+  for mishap in mishaps {
+    recorder.silo.schedule(mishap.tick % (3 * 203), mishap.event())
+  }
+
+  with Wire = edit recorder {
+    _ = find_probes() catch _ {}
+  }
+
+  recorder.exchanges
+}
+
+test "a simulated probe is connected until it's unplugged" (mishaps: List<Mishap>) {
+  expect not recorded_search(mishaps).is_empty()
 }

@@ -63,6 +63,13 @@ pub fn Walk.choose(edit self, place: Place, branches: Branches) -> Bool? {
     @leads_to(bits, place + 1) == (old self).leads_to(bits, place + 1)
   }
 
+  claim every bits: u64 {
+    if result is some(bit) {
+      @leads_to(bits, place)
+        == ((old self).leads_to(bits, place + 1) and has_bit(bits, place) == bit)
+    }
+  }
+
   // A probe that answers either stays on the path or is left for a later pass.
   claim every bits: u64 {
     if (old self).defers(bits) { @defers(bits) }

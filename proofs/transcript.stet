@@ -15,3 +15,26 @@ pub proof fn healthy_reading_has_its_answer(serial: u64, received: u64, slots: [
     lemmas.same_bits_are_equal(received, answer)
   }
 }
+
+proof fn listening_after_slot(serial: u64, slots: [Slot], slot: Slot) {
+  about is_listening(serial, slots + [slot])
+  claim is_listening(serial, slots + [slot])
+    == (is_listening(serial, slots) and search_role(serial, slots.size) != :expects(not slot.level))
+}
+
+proof fn connected_after_slot(serial: u64, slots: [Slot], slot: Slot) {
+  about is_connected(serial, slots + [slot])
+  claim is_connected(serial, slots + [slot])
+    == (is_connected(serial, slots) and not (pulls_low(serial, slots) and slot.level))
+
+  prove every at in 0..=slots.size { (slots + [slot])[..at] == slots[..at] }
+}
+
+pub proof fn after_command(slots: [Slot]) {
+  require slots.size == 8
+  require every at, slot in slots {
+    slot == Slot { sent: has_bit(0xf0, 7 - at), level: has_bit(0xf0, 7 - at) }
+  }
+
+  claim every serial: u64 { is_listening(serial, slots) }
+}
