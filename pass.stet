@@ -3,7 +3,7 @@
 import ./link { Disturbed, Exchange }
 import ./probefinder { Wire }
 import ./protocol { command_size, search_command, serial_size }
-import ./transcript { Slot, is_connected, is_listening, wire_slots }
+import ./transcript { Slot, is_connected, is_heard, is_listening, is_whole_pass, wire_slots }
 import ./walk { Branches, Walk }
 
 pub data Pass {
@@ -18,12 +18,23 @@ pub spec fn stayed_connected(serial: u64) -> Bool {
   every run(_) returned pass { is_connected(serial, pass.slots) }
 }
 
+// Whether some pass so far has heard this serial number to the end.
+pub spec fn was_heard(serial: u64) -> Bool {
+  any run(_) returned pass { is_whole_pass(serial, pass.slots) }
+}
+
 // Looks for the lowest serial number that isn't below the floor. The wire has just been reset.
 pub fn run(floor: u64) -> Pass {
   claim result.slots == wire_slots()
   claim never uses Wire.reset
   claim if succeeds and result.bits is not none {
     Wire.slot(true) returned true and Wire.slot(true) returned false
+  }
+
+  // It gives a serial number just when it has heard one to the end.
+  claim if result.bits is some(bits) { is_whole_pass(bits, result.slots) }
+  claim every serial: u64 {
+    if is_whole_pass(serial, result.slots) { result.bits == serial }
   }
 
   claim if result.bits is some(bits) { floor <= bits }
@@ -52,6 +63,10 @@ pub fn run(floor: u64) -> Pass {
       }
 
       invariant every serial: u64 {
+        is_heard(serial, exchange.slots) == walk.leads_to(serial, place)
+      }
+
+      invariant every serial: u64 {
         if floor <= serial and is_connected(serial, exchange.slots) {
           walk.leads_to(serial, place) or walk.defers(serial)
         }
@@ -62,6 +77,7 @@ pub fn run(floor: u64) -> Pass {
       exchange.send_bit(bit)
     }
 
+    prove is_heard(walk.path, exchange.slots)
     bits = confirm(edit exchange, walk.path)
     Pass { bits, next_floor: walk.next_floor, slots: exchange.slots }
   } catch _ {
@@ -73,6 +89,12 @@ pub fn run(floor: u64) -> Pass {
 // Each probe sends its bit and then the complement, so a 0 pulls the first slot low, and a 1 the
 // second.
 fn read_branches(edit exchange: Exchange) -> Branches {
+  claim exchange.slots == old exchange.slots + wire_slots()
+  claim exchange.slots
+    == old exchange.slots
+      + [Slot { sent: true, level: not result.zero }]
+      + [Slot { sent: true, level: not result.one }]
+
   zero = exchange.is_pulled_low()
   one = exchange.is_pulled_low()
   Branches { zero, one }
@@ -80,5 +102,24 @@ fn read_branches(edit exchange: Exchange) -> Branches {
 
 // Returns the path if a probe is still there at the end of it.
 fn confirm(edit exchange: Exchange, path: u64) -> u64? fails Disturbed {
+  proved require exchange.slots.size == 200
+
+  claim exchange.slots == old exchange.slots + wire_slots()
+  claim if succeeds and result is some(bits) {
+    bits == path and Wire.slot(true) returned true and Wire.slot(true) returned false
+  }
+
+  claim every serial: u64 {
+    is_whole_pass(serial, exchange.slots)
+      == (succeeds and result is not none and is_heard(serial, old exchange.slots))
+  }
+
+  claim every serial: u64 {
+    if succeeds and is_connected(serial, exchange.slots) {
+      is_connected(serial, old exchange.slots)
+        and (result is not none or not is_listening(serial, old exchange.slots))
+    }
+  }
+
   if exchange.hears_sign_off() { path } else { none }
 }

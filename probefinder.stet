@@ -79,14 +79,41 @@ pub fn find_probes(max_passes: Size = 100_000) -> Survey fails SearchError uses 
     }
   }
 
+  // So is every connected probe with a damaged serial number, among those that were refused.
+  claim every bits: u64 {
+    if succeeds and Wire.reset never returned :silent and pass.stayed_connected(bits) {
+      result.refused.has(bits) or Serial.from_bits(bits) is not none
+    }
+  }
+
+  // The result has just the serial numbers that were heard to the end.
+  claim every probe: Serial {
+    if succeeds { result.probes.has(probe) == pass.was_heard(probe.bits) }
+  }
+
+  claim every bits: u64 {
+    if succeeds {
+      result.refused.has(bits) == (pass.was_heard(bits) and Serial.from_bits(bits) is none)
+    }
+  }
+
   // No probe is reported twice.
-  claim if succeeds { is_rising(result.probes) }
+  claim if succeeds {
+    is_rising(result.probes.map(probe => probe.bits)) and is_rising(result.refused)
+  }
 
   var survey = Survey {}, floor: u64 = 0
   for _ in 0..max_passes {
-    invariant is_rising(survey.probes) and every found in survey.probes { found.bits < floor }
-    invariant every probe: Serial {
-      if probe.bits < floor and pass.stayed_connected(probe.bits) { survey.probes.has(probe) }
+    invariant is_rising(survey.probes.map(probe => probe.bits))
+      and every found in survey.probes { found.bits < floor }
+    invariant is_rising(survey.refused) and every bits in survey.refused { bits < floor }
+    invariant every bits: u64 {
+      if bits < floor and pass.stayed_connected(bits) { pass.was_heard(bits) }
+    }
+
+    invariant every probe: Serial { survey.probes.has(probe) == pass.was_heard(probe.bits) }
+    invariant every bits: u64 {
+      survey.refused.has(bits) == (pass.was_heard(bits) and Serial.from_bits(bits) is none)
     }
 
     match Wire.reset() {
@@ -103,9 +130,9 @@ pub fn find_probes(max_passes: Size = 100_000) -> Survey fails SearchError uses 
   fail SearchError.too_many_passes(max_passes)
 }
 
-spec fn is_rising(probes: [Serial]) -> Bool {
-  every later in 0..probes.size {
-    every earlier in 0..later { probes[earlier].bits < probes[later].bits }
+spec fn is_rising(serials: [u64]) -> Bool {
+  every later in 0..serials.size {
+    every earlier in 0..later { serials[earlier] < serials[later] }
   }
 }
 

@@ -90,3 +90,19 @@ pub spec fn is_connected(serial: u64, slots: [Slot]) -> Bool {
     if pulls_low(serial, slots[..at]) { not slot.level }
   }
 }
+
+// Whether the driver has played its part for this probe so far, and has heard each 0 that the probe
+// sends. Other probes may pull the wire low where this one sends a 1.
+pub spec fn is_heard(serial: u64, slots: [Slot]) -> Bool {
+  opaque
+  every at, slot in slots { search_role(serial, at).allows(slot) }
+}
+
+spec fn Role.allows(self, slot: Slot) -> Bool {
+  slot == @clean_slot() or (self == :sends(true) and slot.sent)
+}
+
+// Whether the pass heard all 64 bits of this serial number, and then both slots of the sign-off.
+pub spec fn is_whole_pass(serial: u64, slots: [Slot]) -> Bool {
+  slots.size == 202 and is_heard(serial, slots) and slots[200].level
+}

@@ -30,11 +30,17 @@ proof fn connected_after_slot(serial: u64, slots: [Slot], slot: Slot) {
   prove every at in 0..=slots.size { (slots + [slot])[..at] == slots[..at] }
 }
 
+proof fn heard_after_slot(serial: u64, slots: [Slot], slot: Slot) {
+  about is_heard(serial, slots + [slot])
+  claim is_heard(serial, slots + [slot])
+    == (is_heard(serial, slots) and search_role(serial, slots.size).allows(slot))
+}
+
 pub proof fn after_command(slots: [Slot]) {
   require slots.size == 8
   require every at, slot in slots {
     slot == Slot { sent: has_bit(0xf0, 7 - at), level: has_bit(0xf0, 7 - at) }
   }
 
-  claim every serial: u64 { is_listening(serial, slots) }
+  claim every serial: u64 { is_listening(serial, slots) and is_heard(serial, slots) }
 }

@@ -32,6 +32,16 @@ test "whichever probes drop out, at whatever tick, the rest are found" {
   }
 }
 
+test "a probe is reported only if it lasts until its sign-off, and then it stays reported" {
+  for tick in 0..=ticks_per_pass {
+    with Wire = silo_of([1, 2]) {
+      Wire.schedule(tick, :unplug(Serial(1).bits))
+      expected: List<ProbeId> = if tick < ticks_per_pass { [2] } else { [1, 2] }
+      expect ids_in(find_probes()) == expected
+    }
+  }
+}
+
 test "a probe that leaves and comes back isn't reported twice" {
   flapping: ProbeId = each(0, 1, 2)
   for tick in 0..=3 * ticks_per_pass {
