@@ -3,8 +3,10 @@
 import ./link { Disturbed, Exchange }
 import ./probefinder { Wire }
 import ./protocol { command_size, search_command, serial_size }
-import ./transcript { Slot, is_connected, is_heard, is_listening, is_whole_pass, wire_slots }
-import ./walk { Branches, Walk }
+import ./transcript {
+  Slot, has_only, is_connected, is_heard, is_listening, is_whole_pass, wire_slots,
+}
+import ./walk { Branches, Walk, is_progress }
 
 pub data Pass {
   // The serial number that the pass reached, not yet checked. This is none for a dead branch.
@@ -23,9 +25,14 @@ pub spec fn was_heard(serial: u64) -> Bool {
   any run(_) returned pass { is_whole_pass(serial, pass.slots) }
 }
 
+// Whether nothing but these probes has touched the wire in any pass so far.
+pub spec fn saw_only(serials: [u64]) -> Bool {
+  every run(_) returned pass { has_only(serials, pass.slots) }
+}
+
 // Looks for the lowest serial number that isn't below the floor. The wire has just been reset.
 pub fn run(floor: u64) -> Pass {
-  claim result.slots == wire_slots()
+  claim result.slots == wire_slots() and result.slots.size <= 202
   claim never uses Wire.reset
   claim if succeeds and result.bits is not none {
     Wire.slot(true) returned true and Wire.slot(true) returned false
@@ -49,6 +56,17 @@ pub fn run(floor: u64) -> Pass {
     }
   }
 
+  // If there are only probes on the wire, it invents none, and it isn't wasted.
+  claim every serials: List<u64> {
+    if has_only(serials, result.slots) and result.bits is some(bits) { serials.has(bits) }
+  }
+
+  claim every serials: List<u64> {
+    if has_only(serials, result.slots) and result.next_floor is some(next) {
+      is_progress(serials, floor, next)
+    }
+  }
+
   var exchange = Exchange()
   {
     exchange.send(search_command, command_size)
@@ -69,6 +87,12 @@ pub fn run(floor: u64) -> Pass {
       invariant every serial: u64 {
         if floor <= serial and is_connected(serial, exchange.slots) {
           walk.leads_to(serial, place) or walk.defers(serial)
+        }
+      }
+
+      invariant every serials: List<u64> {
+        if has_only(serials, exchange.slots) and walk.next_floor is some(next) {
+          is_progress(serials, floor, next)
         }
       }
 
@@ -104,7 +128,7 @@ fn read_branches(edit exchange: Exchange) -> Branches {
 fn confirm(edit exchange: Exchange, path: u64) -> u64? fails Disturbed {
   proved require exchange.slots.size == 200
 
-  claim exchange.slots == old exchange.slots + wire_slots()
+  claim exchange.slots == old exchange.slots + wire_slots() and exchange.slots.size <= 202
   claim if succeeds and result is some(bits) {
     bits == path and Wire.slot(true) returned true and Wire.slot(true) returned false
   }
@@ -118,6 +142,14 @@ fn confirm(edit exchange: Exchange, path: u64) -> u64? fails Disturbed {
     if succeeds and is_connected(serial, exchange.slots) {
       is_connected(serial, old exchange.slots)
         and (result is not none or not is_listening(serial, old exchange.slots))
+    }
+  }
+
+  claim every serials: List<u64> {
+    if has_only(serials, exchange.slots) {
+      has_only(serials, old exchange.slots)
+        and succeeds
+        and (result is none or any serial in serials { is_listening(serial, old exchange.slots) })
     }
   }
 

@@ -4,12 +4,15 @@ pub module
 
 must only panic explicitly
 
+part proofs/search
+
 import ./link { Exchange }
 import ./pass
 import ./protocol { command_size, read_command, reading_size, serial_size }
 import ./reading
 import ./serial
 import ./transcript { is_healthy_reading, is_whole_reading, wire_slots }
+import ./walk { is_occupied }
 
 pub type Serial = serial.Serial
 pub type ProbeId = serial.ProbeId
@@ -102,19 +105,39 @@ pub fn find_probes(max_passes: Size = 100_000) -> Survey fails SearchError uses 
     is_rising(result.probes.map(probe => probe.bits)) and is_rising(result.refused)
   }
 
-  var survey = Survey {}, floor: u64 = 0
-  for _ in 0..max_passes {
-    invariant is_rising(survey.probes.map(probe => probe.bits))
-      and every found in survey.probes { found.bits < floor }
-    invariant is_rising(survey.refused) and every bits in survey.refused { bits < floor }
-    invariant every bits: u64 {
-      if bits < floor and pass.stayed_connected(bits) { pass.was_heard(bits) }
+  // If only these probes touch the wire, however they come and go, the search invents no other, and
+  // takes at most one pass for each. An empty wire takes one too.
+  claim every serials: List<u64> {
+    if pass.saw_only(serials) {
+      Wire.reset.calls.size <= max(serials.size, 1)
+        and (if fails :too_many_passes(_) { max_passes < max(serials.size, 1) } else { true })
     }
+  }
 
-    invariant every probe: Serial { survey.probes.has(probe) == pass.was_heard(probe.bits) }
-    invariant every bits: u64 {
-      survey.refused.has(bits) == (pass.was_heard(bits) and Serial.from_bits(bits) is none)
+  claim every serials: List<u64> {
+    if succeeds and pass.saw_only(serials) {
+      every probe in result.probes { serials.has(probe.bits) }
+        and every bits in result.refused { serials.has(bits) }
     }
+  }
+
+  // If they all stay connected too, each pass finds one.
+  claim every serials: List<u64> {
+    if succeeds
+        and Wire.reset never returned :silent
+        and serials.size > 0
+        and pass.saw_only(serials)
+        and every serial in serials { pass.stayed_connected(serial) } {
+      Wire.reset.calls.size == result.probes.size + result.refused.size
+    }
+  }
+
+  var survey = Survey {}, floor: u64 = 0
+  proof walk.first_branch_is_the_whole_tree()
+  for passes in 0..max_passes {
+    invariant Wire.reset.calls.size == passes
+    invariant survey.is_done_below(floor)
+    invariant survey.has_wasted_no_pass(floor, passes)
 
     match Wire.reset() {
       :present => {}
@@ -124,6 +147,7 @@ pub fn find_probes(max_passes: Size = 100_000) -> Survey fails SearchError uses 
 
     outcome = pass.run(floor)
     if outcome.bits is some(bits) { survey.record(bits) }
+    proof walk.each_pass_takes_a_probe(floor, outcome.next_floor else floor)
     floor = outcome.next_floor else return survey
   }
 

@@ -106,3 +106,14 @@ spec fn Role.allows(self, slot: Slot) -> Bool {
 pub spec fn is_whole_pass(serial: u64, slots: [Slot]) -> Bool {
   slots.size == 202 and is_heard(serial, slots) and slots[200].level
 }
+
+// Whether the wire had the level that the driver sent, except where one of these probes pulled it
+// low. They may come and go, but there's no short and no other device.
+pub spec fn has_only(serials: [u64], slots: [Slot]) -> Bool {
+  opaque
+  every at, slot in slots { is_explained(serials, slots[..at], slot) }
+}
+
+spec fn is_explained(serials: [u64], earlier: [Slot], slot: Slot) -> Bool {
+  slot.level == slot.sent or (slot.sent and any serial in serials { pulls_low(serial, earlier) })
+}

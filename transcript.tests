@@ -46,6 +46,9 @@ fn recorded_search(mishaps: [Mishap]) -> List<List<Slot>> {
       or every slots in result { is_connected(probe(spot.id).serial, slots) }
   }
 
+  tested claim mishaps.any(mishap => mishap.trouble is :short(_))
+    or every slots in result { has_only(Spot.all.map(spot => probe(spot.id).serial), slots) }
+
   var recorder = Recorder { silo: silo_of(spots.map(spot => spot.id)) }
   for mishap in mishaps {
     recorder.silo.schedule(mishap.tick % (3 * 203), mishap.event())
@@ -58,6 +61,6 @@ fn recorded_search(mishaps: [Mishap]) -> List<List<Slot>> {
   recorder.exchanges
 }
 
-test "a simulated probe is connected until it's unplugged" (mishaps: List<Mishap>) {
+test "a simulated search meets the claims' conditions" (mishaps: List<Mishap>) {
   expect not recorded_search(mishaps).is_empty()
 }

@@ -7,6 +7,8 @@
 // Backing out of a dead branch therefore needs nothing special. The pass stops, and the next one
 // starts from the branch that it last passed over.
 
+part proofs/walk
+
 import ./protocol { Place, has_bit }
 
 // Whether any listening probe has a 0 as its next bit, and whether any has a 1.
@@ -50,6 +52,25 @@ pub spec fn Walk.is_in_order(self, undecided: Int) -> Bool {
 // Whether a later pass will cover these bits.
 pub spec fn Walk.defers(self, bits: u64) -> Bool { @next_floor is some(next) and next <= bits }
 
+// Every floor after the first is the start of a 1 branch. This returns the end of that branch, and
+// for the first floor, the end of the whole tree.
+pub spec fn branch_end(floor: u64) -> u64 {
+  opaque
+  floor | (floor -% 1)
+}
+
+// Whether one of these serial numbers is in the branch that starts at this floor.
+pub spec fn is_occupied(serials: [u64], floor: u64) -> Bool {
+  any serial in serials { floor <= serial <= branch_end(floor) }
+}
+
+// Whether a pass from `floor` is right to leave `next` for later: there's a probe to come back for,
+// and it has got past another, unless its own branch had none.
+pub spec fn is_progress(serials: [u64], floor: u64, next: u64) -> Bool {
+  is_occupied(serials, next)
+    and (branch_end(floor) < next or any serial in serials { floor <= serial < next })
+}
+
 // Returns the bit to send at this place, or none if the branch is dead. Places go from 63 to 0.
 pub fn Walk.choose(edit self, place: Place, branches: Branches) -> Bool? {
   proved require @is_in_order(place + 1)
@@ -81,7 +102,21 @@ pub fn Walk.choose(edit self, place: Place, branches: Branches) -> Bool? {
     }
   }
 
+  // It only leaves a branch for later at a fork, and the next floor then parts the two sides.
+  claim if @next_floor != old @next_floor {
+    branches.zero and branches.one and @next_floor is some(next) and every bits: u64 {
+      if (old self).leads_to(bits, place + 1) {
+        if has_bit(bits, place) {
+          next <= bits <= branch_end(next)
+        } else {
+          bits < next and (@floor <= bits or branch_end(@floor) < next)
+        }
+      }
+    }
+  }
+
   one_branch = @path | (u64(1) << place)
+  proof fork_parts_the_branch(self, place, one_branch)
 
   // All of the 0 branch lies below the start of the 1 branch.
   if branches.zero and @floor < one_branch {

@@ -36,6 +36,14 @@ proof fn heard_after_slot(serial: u64, slots: [Slot], slot: Slot) {
     == (is_heard(serial, slots) and search_role(serial, slots.size).allows(slot))
 }
 
+proof fn has_only_after_slot(serials: [u64], slots: [Slot], slot: Slot) {
+  about has_only(serials, slots + [slot])
+  claim has_only(serials, slots + [slot])
+    == (has_only(serials, slots) and is_explained(serials, slots, slot))
+
+  prove every at in 0..=slots.size { (slots + [slot])[..at] == slots[..at] }
+}
+
 pub proof fn after_command(slots: [Slot]) {
   require slots.size == 8
   require every at, slot in slots {

@@ -1,0 +1,37 @@
+// What holds between the passes of a search.
+
+part of probefinder
+
+// The survey has just what was heard, in order, and that includes each steady probe below the
+// floor.
+spec fn Survey.is_done_below(self, floor: u64) -> Bool {
+  is_in_order = is_rising(@probes.map(probe => probe.bits)) and is_rising(@refused)
+  is_below_floor = every probe in @probes { probe.bits < floor }
+    and every bits in @refused { bits < floor }
+  has_what_was_heard = every probe: Serial { @probes.has(probe) == pass.was_heard(probe.bits) }
+    and every bits: u64 {
+      @refused.has(bits) == (pass.was_heard(bits) and Serial.from_bits(bits) is none)
+    }
+
+  missed_none = every bits: u64 {
+    if bits < floor and pass.stayed_connected(bits) { pass.was_heard(bits) }
+  }
+
+  is_in_order and is_below_floor and has_what_was_heard and missed_none
+}
+
+// With only probes on the wire, each pass has put one more of them below the floor, and the next
+// pass has one to go to.
+spec fn Survey.has_wasted_no_pass(self, floor: u64, passes: Int) -> Bool {
+  every serials: List<u64> {
+    if pass.saw_only(serials) {
+      passes <= serials.count(serial => serial < floor)
+        and (is_occupied(serials, floor) or (passes == 0 and serials.size == 0))
+        and every bits: u64 {
+          if pass.was_heard(bits) { serials.has(bits) }
+        }
+        and (passes == @probes.size + @refused.size
+          or not every serial in serials { pass.stayed_connected(serial) })
+    }
+  }
+}
