@@ -3,7 +3,7 @@
 // The checksum is only sure to notice damage that lies within 16 bits. A short that reaches both
 // halves has to cross the 1 between them, so no single short can pass for another temperature.
 
-import ./checksum { crc16 }
+import ./checksum { crc16, standard_crc16 }
 
 // In hundredths of a degree Celsius.
 pub data Temperature { hundredths: i16 }
@@ -18,6 +18,11 @@ pub Temperature is Shown {
 // Returns what the probe with this serial number sends. The checksum covers the probe's id too,
 // although that isn't sent again, so that a reading from the wrong probe fails it.
 pub fn encode(serial_bits: u64, temperature: Temperature) -> u64 {
+  claim result < 1 << 33
+    and i16.wrap(result >> 17) == temperature.hundredths
+    and has_bit(result, 16)
+  claim u16.wrap(result) == standard_crc16(((serial_bits >> 16) << 16) | (result >> 17), 64)
+
   value = u16.wrap(temperature.hundredths)
   checksum = crc16((serial_bits & ~0xffff) | u64(value), 8)
   (u64(value) << 17) | (1 << 16) | u64(checksum)

@@ -1,6 +1,6 @@
 // A probe's serial number: 48 bits that identify it, and then their 16-bit checksum.
 
-import ./checksum { crc16 }
+import ./checksum { crc16, standard_crc16 }
 
 pub type ProbeId = u64 where it < 1 << 48
 
@@ -34,4 +34,8 @@ Serial is Shown {
   fn text(self) -> Text { "{@id().hex(12)}-{u16.wrap(@bits).hex(4)}" }
 }
 
-fn has_right_checksum(bits: u64) -> Bool { u16.wrap(bits) == crc16(bits >> 16, 6) }
+fn has_right_checksum(bits: u64) -> Bool {
+  claim result == (u16.wrap(bits) == standard_crc16(bits >> 16, 48))
+
+  u16.wrap(bits) == crc16(bits >> 16, 6)
+}
