@@ -1,5 +1,7 @@
 // The checksum that protects serial numbers and readings.
 
+part proofs/checksum
+
 // The standard's definition, over the low `bit_count` bits, a bit at a time.
 pub spec fn standard_crc16(bits: u64, bit_count: Int) -> u16 {
   opaque

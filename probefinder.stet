@@ -11,7 +11,7 @@ import ./pass
 import ./protocol { command_size, read_command, reading_size, serial_size }
 import ./reading
 import ./serial
-import ./transcript { is_healthy_reading, is_whole_reading, wire_slots }
+import ./transcript { has_one_short, is_healthy_reading, is_whole_reading, wire_slots }
 import ./walk { is_occupied }
 
 pub type Serial = serial.Serial
@@ -194,6 +194,15 @@ pub fn read_temperature(probe: Serial) -> Temperature fails ReadError uses Wire 
         and is_healthy_reading(probe.bits, reading.encode(probe.bits, actual), wire_slots()) {
       succeeds and result == actual
     }
+  }
+
+  // One short, however long and wherever it falls, never gives a wrong temperature.
+  claim every actual: Temperature {
+    if succeeds and has_one_short(probe.bits, reading.encode(probe.bits, actual), wire_slots()) {
+      result == actual
+    }
+  } by {
+    reading.one_short_changes_no_temperature(probe.bits, wire_slots())
   }
 
   match Wire.reset() {

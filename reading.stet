@@ -3,7 +3,11 @@
 // The checksum is only sure to notice damage that lies within 16 bits. A short that reaches both
 // halves has to cross the 1 between them, so no single short can pass for another temperature.
 
+part proofs/reading
+
+import lemmas
 import ./checksum { crc16, standard_crc16 }
+import ./transcript { Slot, has_one_short, is_shorted_between, is_whole_reading }
 
 // In hundredths of a degree Celsius.
 pub data Temperature { hundredths: i16 }

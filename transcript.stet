@@ -58,6 +58,25 @@ pub spec fn is_healthy_reading(serial: u64, answer: u64, slots: [Slot]) -> Bool 
   every at, slot in slots { slot.level == reading_level(serial, answer, slots, at) }
 }
 
+// The same, except that a short held the wire low in one run of slots, of any length.
+pub spec fn has_one_short(serial: u64, answer: u64, slots: [Slot]) -> Bool {
+  any from in 0..=slots.size {
+    any to in from..=slots.size { is_shorted_between(serial, answer, slots, from, to) }
+  }
+}
+
+pub spec fn is_shorted_between(
+  serial: u64,
+  answer: u64,
+  slots: [Slot],
+  from: Int,
+  to: Int,
+) -> Bool {
+  every at, slot in slots {
+    slot.level == (reading_level(serial, answer, slots, at) and not (from <= at < to))
+  }
+}
+
 // A probe's role in a pass of a search, `at` slots after the reset.
 pub spec fn search_role(serial: u64, at: Int) -> Role {
   if at < 8 { return :expects(has_bit(0xf0, 7 - at)) }

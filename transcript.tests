@@ -38,6 +38,24 @@ test "a simulated reading is a healthy one" (id: ProbeId, temperature: Temperatu
   expect recorded_reading(id, temperature).size == 107
 }
 
+fn recorded_short(id: ProbeId, after: u8, ticks: u8) -> List<Slot> {
+  spec serial = Serial(id).bits
+  tested claim has_one_short(serial, reading.encode(serial, probe(id).temperature), result)
+
+  var recorder = Recorder { silo: silo_of([id, id ^ 1]) }
+  recorder.silo.schedule(after, :short(ticks))
+  with Wire = edit recorder {
+    _ = read_temperature(Serial(id)) catch _ {}
+  }
+
+  recorder.exchanges[0]
+}
+
+test "a simulated short is one short" {
+  set_max_claim_steps(100_000_000)
+  expect recorded_short(5, each(73, 80, 100), each(1, 4)).size == 107
+}
+
 const spots: List<Spot> = [:a, :b, :h]
 
 fn recorded_search(mishaps: [Mishap]) -> List<List<Slot>> {

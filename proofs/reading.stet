@@ -1,0 +1,77 @@
+// Why one short can't turn a reading into another.
+
+part of reading
+
+pub proof fn one_short_changes_no_temperature(serial_bits: u64, slots: [Slot]) {
+  claim every actual: Temperature {
+    every heard: Temperature {
+      if is_whole_reading(serial_bits, encode(serial_bits, heard), slots)
+          and has_one_short(serial_bits, encode(serial_bits, actual), slots) {
+        heard == actual
+      }
+    }
+  } by {
+    short_is_noticed(serial_bits, actual, heard, slots)
+  }
+}
+
+proof fn short_is_noticed(
+  serial_bits: u64,
+  actual: Temperature,
+  heard: Temperature,
+  slots: [Slot],
+) {
+  spec sent = encode(serial_bits, actual)
+  spec received = encode(serial_bits, heard)
+
+  require is_whole_reading(serial_bits, received, slots)
+
+  claim if has_one_short(serial_bits, sent, slots) { heard == actual }
+
+  prove every from in 0..=107 {
+    every to in from..=107 {
+      if is_shorted_between(serial_bits, sent, slots, from, to) { heard == actual }
+    }
+  } by {
+    prove every place in 0..33 { slots[104 - place].level == has_bit(received, place) }
+    prove every place in 0..33 {
+      transcript.reading_level(serial_bits, sent, slots, 104 - place) == has_bit(sent, place)
+    }
+
+    cleared_run_is_noticed(serial_bits, actual, heard, 105 - to, 105 - from)
+  }
+}
+
+// A reading in which one run of bits has been cleared doesn't pass for another temperature.
+proof fn cleared_run_is_noticed(
+  serial_bits: u64,
+  actual: Temperature,
+  heard: Temperature,
+  from: Int,
+  to: Int,
+) {
+  spec sent = encode(serial_bits, actual)
+  spec received = encode(serial_bits, heard)
+
+  require every place in 0..33 {
+    has_bit(received, place) == (has_bit(sent, place) and not (from <= place < to))
+  }
+
+  claim heard == actual
+
+  prove has_bit(sent, 16) and has_bit(received, 16)
+  if to <= 16 or to <= from {
+    prove every place in 0..64 { has_bit(sent >> 17, place) == has_bit(received >> 17, place) }
+    lemmas.same_bits_are_equal(sent >> 17, received >> 17)
+  } else {
+    prove every place in 0..64 {
+      has_bit(sent & 0xffff, place) == has_bit(received & 0xffff, place)
+    }
+
+    lemmas.same_bits_are_equal(sent & 0xffff, received & 0xffff)
+    checksum.last_16_bits_are_protected(
+      (serial_bits & ~0xffff) | u64(u16.wrap(actual.hundredths)),
+      (serial_bits & ~0xffff) | u64(u16.wrap(heard.hundredths)),
+    )
+  }
+}
