@@ -69,11 +69,6 @@ pub fn Exchange.receive(edit self, count: Int) -> u64 {
   var bits: u64 = 0
   for done in 0..count {
     invariant @slots == old @slots + wire_slots() and @slots.size == start + done
-    invariant every at in start..@slots.size {
-      @slots[at] == Slot { sent: true, level: has_bit(bits, @slots.size - 1 - at) }
-    }
-
-    invariant bits < 1 << done
 
     bits = (bits <<% 1) | u64(@slot(true))
   }

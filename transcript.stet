@@ -5,7 +5,6 @@
 
 part proofs/transcript
 
-import lemmas
 import ./probefinder { Wire }
 
 // The level that the driver sent in one slot, and the level that the wire had. True is high.

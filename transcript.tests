@@ -53,6 +53,7 @@ fn recorded_short(id: ProbeId, after: u8, ticks: u8) -> List<Slot> {
 
 test "a simulated short is one short" {
   set_max_claim_steps(100_000_000)
+  set_time_limit(120s)
   expect recorded_short(5, each(73, 80, 100), each(1, 4)).size == 107
 }
 

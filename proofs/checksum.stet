@@ -22,11 +22,6 @@ proof fn ends_with_two_bytes(bits: u64) {
   claim crc16(bits, 8)
     == add_byte(add_byte(crc16(bits >> 16, 6), u8.wrap(bits >> 8)), u8.wrap(bits))
 
-  prove every at in 0..6 { ((bits >> 16) >> (8 * at)) == (bits >> (8 * (at + 2))) } by bits
-  prove every done in 0..=6 {
-    crc16.given(bits, 8).after(done).crc == crc16.given(bits >> 16, 6).after(done).crc
-  }
-
   prove crc16(bits >> 16, 6) == crc16.given(bits, 8).after(6).crc
   prove crc16.given(bits, 8).after(7).crc == add_byte(crc16(bits >> 16, 6), u8.wrap(bits >> 8))
   prove crc16(bits, 8) == crc16.given(bits, 8).after(8).crc

@@ -33,11 +33,6 @@ proof fn short_is_noticed(
       if is_shorted_between(serial_bits, sent, slots, from, to) { heard == actual }
     }
   } by {
-    prove every place in 0..33 { slots[104 - place].level == has_bit(received, place) }
-    prove every place in 0..33 {
-      transcript.reading_level(serial_bits, sent, slots, 104 - place) == has_bit(sent, place)
-    }
-
     cleared_run_is_noticed(serial_bits, actual, heard, 105 - to, 105 - from)
   }
 }
@@ -59,15 +54,11 @@ proof fn cleared_run_is_noticed(
 
   claim heard == actual
 
+  // The 1 in the middle survived, so the run lies in just the checksum, or just the temperature.
   prove has_bit(sent, 16) and has_bit(received, 16)
   if to <= 16 or to <= from {
-    prove every place in 0..64 { has_bit(sent >> 17, place) == has_bit(received >> 17, place) }
     lemmas.same_bits_are_equal(sent >> 17, received >> 17)
   } else {
-    prove every place in 0..64 {
-      has_bit(sent & 0xffff, place) == has_bit(received & 0xffff, place)
-    }
-
     lemmas.same_bits_are_equal(sent & 0xffff, received & 0xffff)
     checksum.last_16_bits_are_protected(
       (serial_bits & ~0xffff) | u64(u16.wrap(actual.hundredths)),

@@ -12,7 +12,6 @@ pub proof fn healthy_reading_has_its_answer(serial: u64, received: u64, slots: [
   } by {
     prove every place in 0..33 { slots[104 - place].level == has_bit(answer, place) }
     prove every place in 0..64 { has_bit(received, place) == has_bit(answer, place) }
-    lemmas.same_bits_are_equal(received, answer)
   }
 }
 
@@ -26,8 +25,6 @@ proof fn connected_after_slot(serial: u64, slots: [Slot], slot: Slot) {
   about is_connected(serial, slots + [slot])
   claim is_connected(serial, slots + [slot])
     == (is_connected(serial, slots) and not (pulls_low(serial, slots) and slot.level))
-
-  prove every at in 0..=slots.size { (slots + [slot])[..at] == slots[..at] }
 }
 
 proof fn heard_after_slot(serial: u64, slots: [Slot], slot: Slot) {
@@ -40,8 +37,6 @@ proof fn has_only_after_slot(serials: [u64], slots: [Slot], slot: Slot) {
   about has_only(serials, slots + [slot])
   claim has_only(serials, slots + [slot])
     == (has_only(serials, slots) and is_explained(serials, slots, slot))
-
-  prove every at in 0..=slots.size { (slots + [slot])[..at] == slots[..at] }
 }
 
 pub proof fn after_command(slots: [Slot]) {
