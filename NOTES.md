@@ -14,7 +14,7 @@
 
 ## Other rules
 - A search that finds the wire shorted at a reset fails at once, even if the short is brief, and returns none of the probes that it had found.
-- A pass in which a short changes a bit that the driver sent is run again, and counts toward `max_passes`.
+- A pass in which the wire changes a bit that the driver sent, either way, is run again, and counts toward `max_passes`. A reading fails with `:disturbed`.
 - A probe that was found and then dropped out stays in the search's result.
 - A probe with a damaged serial number costs a pass like any other, and can't be read.
 - Two probes with the same serial number are reported as one, and their readings collide.

@@ -53,17 +53,29 @@ Between passes the driver remembers one number, the *floor*. A pass goes to the 
 test/stress.stet finds and reads 5,000 probes in about 40 ms, and 100,000 in about a second.
 
 ## What's proved
-These hold whatever the wire does, as long as its two operations return.
-- A search ends, after at most `max_passes` resets. It fails only if a reset finds the wire shorted, or all those passes were used.
-- A search that succeeds reports no probe twice.
-- A search that succeeds reports every probe with a good serial number that kept answering: no reset was met with silence, and whenever the path matched that probe, its next bit and its sign-off were heard. That a connected probe is heard in this way, slot by slot, is only tested.
-- Every serial number that's reported has passed its checksum. A temperature is given only if the bits received had its checksum and a sign-off followed. That the checksum is the standard CRC, and which damage it catches, are only tested.
-- A search reports nothing if the wire is always high, or always low, when the driver leaves it alone.
+The claims speak of the level that the driver sent in each slot, and the level that the wire had. transcript.stet says what a probe does in each slot, and shares no code with the driver or the simulator. Everything here holds for any `Wire` whose two operations return.
+
+**A search**
+- It ends, after at most `max_passes` resets, with at most 202 slots after each. It fails only if a reset finds the wire shorted, or all those passes were used.
+- If it succeeds, it reports every probe that stayed connected, whatever else happened on the wire. Staying connected means that no reset was met with silence, and the wire was low in every slot in which that probe should pull it. A probe with a damaged serial number is in `refused`, and any other is in `probes`.
+- It reports just the serial numbers that it heard to the end: in one pass, the wire carried the command, all 64 bits and the sign-off. So it reports nothing if the wire is always high, or always low, when the driver leaves it alone.
+- It reports none twice, and both lists are in rising order.
+- If the wire differs from what the driver sent only where a probe pulls it low, then however the probes come and go, it invents no probe and takes at most one pass for each, or one on an empty wire. So it doesn't run out of passes if `max_passes` allows that many. If there are probes and they all stay connected, a search that succeeds has taken exactly one pass for each.
+
+**A reading**
+- It gives a temperature only if, after one reset, the wire carried the command, that probe's serial number, that temperature with its checksum, and a sign-off.
+- It succeeds, with the probe's own temperature, if the reset is answered, the probe stays connected and nothing else disturbs the wire.
+- If that probe stays connected, one short of any length can't make it give another temperature.
+
+**Both**
+- Every `Serial` has passed its checksum, and both checksums are CRC-16/CCITT-FALSE, as defined a bit at a time.
 - Nothing panics, unless a caller passes a number outside its type, such as an id of over 48 bits, or the simulator's count of resets or slots passes 2^56. Those are checked at run time.
 
+The proofs stop at the port. A device or a run of shorts that puts a probe's exact levels on the wire is taken for that probe.
+
 ## What's only tested
-- A healthy wire takes exactly one pass per probe, and dropouts add none. So a search without shorts succeeds if `max_passes` is at least the number of probes.
-- Probes that drop out, or come back, at any tick of a search hide no others. One that drops out at any tick of its reading gives `:no_answer`.
-- A short at any tick neither hides a probe nor invents one, and gives no wrong temperature.
-- A connected probe's reading succeeds. Up to three wrong bits in a serial number or a reading are caught. Like any 16-bit checksum, it passes about one in 65,536 messages that are garbled at random.
-- The simulator agrees, slot by slot, with a plain one in which each probe listens for itself.
+- The simulator's probes behave as transcript.stet says, so its runs meet the conditions above. It also agrees, slot by slot, with a plain simulator in which each probe listens for itself.
+- `max_passes` is 100,000 by default, and a search finds that many probes.
+- A short during a search invents no probe. A pass in which a 0 didn't get through costs one more pass.
+- Which error a failed reading gives, such as `:no_answer` for a probe that drops out at any tick.
+- Up to three wrong bits in a serial number or a reading are caught. Like any 16-bit checksum, it passes about one in 65,536 messages that are garbled at random.
