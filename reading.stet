@@ -5,7 +5,6 @@
 
 part proofs/reading
 
-import lemmas
 import ./checksum { crc16, standard_crc16 }
 import ./transcript { Slot, has_one_short, is_shorted_between, is_whole_reading }
 

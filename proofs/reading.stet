@@ -57,12 +57,18 @@ proof fn cleared_run_is_noticed(
   // The 1 in the middle survived, so the run lies in just the checksum, or just the temperature.
   prove has_bit(sent, 16) and has_bit(received, 16)
   if to <= 16 or to <= from {
-    lemmas.same_bits_are_equal(sent >> 17, received >> 17)
+    bits_decide_a_word(sent >> 17, received >> 17)
   } else {
-    lemmas.same_bits_are_equal(sent & 0xffff, received & 0xffff)
+    bits_decide_a_word(sent & 0xffff, received & 0xffff)
     checksum.last_16_bits_are_protected(
       (serial_bits & ~0xffff) | u64(u16.wrap(actual.hundredths)),
       (serial_bits & ~0xffff) | u64(u16.wrap(heard.hundredths)),
     )
   }
+}
+
+proof fn bits_decide_a_word(a: u64, b: u64) {
+  require every place in 0..64 { has_bit(a, place) == has_bit(b, place) }
+
+  claim a == b by bits
 }
