@@ -65,7 +65,7 @@ The claims speak of the level that the driver sent in each slot, and the level t
 **A reading**
 - It gives a temperature only if, after one reset, the wire carried the command, that probe's serial number, that temperature with its checksum, and a sign-off.
 - It succeeds, with the probe's own temperature, if the reset is answered, the probe stays connected and nothing else disturbs the wire.
-- If that probe stays connected, one short of any length can't make it give another temperature.
+- If that probe stays connected, and the only disturbance is one short, of any length, it gives that probe's temperature or fails.
 
 **Both**
 - Every `Serial` has passed its checksum, and both checksums are CRC-16/CCITT-FALSE, as defined a bit at a time.
@@ -76,6 +76,6 @@ The proofs stop at the port. A device or a run of shorts that puts a probe's exa
 ## What's only tested
 - The simulator's probes behave as transcript.stet says, so its runs meet the conditions above. It also agrees, slot by slot, with a plain simulator in which each probe listens for itself.
 - `max_passes` is 100,000 by default, and a search finds that many probes.
-- A short during a search invents no probe. A pass in which a 0 didn't get through costs one more pass.
+- One short during a search invents no probe. A pass in which a 0 didn't get through costs one more pass.
 - Which error a failed reading gives, such as `:no_answer` for a probe that drops out at any tick.
 - Up to three wrong bits in a serial number or a reading are caught. Like any 16-bit checksum, it passes about one in 65,536 messages that are garbled at random.
