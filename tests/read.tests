@@ -56,6 +56,23 @@ test "a short of any length at any tick gives no wrong temperature" {
   }
 }
 
+// Silence reads as all ones, and for this id, -0.01 degrees and its checksum are all ones too.
+test "a probe that isn't there gives no temperature, even if a short looks like its sign-off" {
+  with Wire = silo_of([1]) {
+    Wire.schedule(ticks_per_reading - 1, :short(each(1, 1_000_000)))
+    expect read_temperature(Serial(0x5438)) fails :bad_checksum
+  }
+}
+
+// For this id, 17.81 degrees has a checksum of all ones.
+test "a probe that drops out gives no wrong temperature, even if a short looks like its sign-off" {
+  with Wire = Silo([Probe { ..probe(380), temperature: Temperature { hundredths: 1780 } }]) {
+    Wire.schedule(answer_tick + 15, :unplug(Serial(380).bits))
+    Wire.schedule(ticks_per_reading - 1, :short(each(1, 1_000_000)))
+    expect read_temperature(Serial(380)) fails :bad_checksum
+  }
+}
+
 test "a lasting short is reported" with Wire = silo_of([5]) {
   (tick, error) =
     each((0, ReadError.shorted), (1, ReadError.disturbed), (answer_tick, ReadError.disturbed))
