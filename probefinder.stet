@@ -196,10 +196,14 @@ pub fn read_temperature(probe: Serial) -> Temperature fails ReadError uses Wire 
     }
   }
 
-  // One short, however long and wherever it falls, never gives a wrong temperature.
+  // One short, however long and wherever it falls, never gives a wrong temperature, even if the
+  // probe drops out too. Nor does it give one for a probe that isn't there.
   claim every actual: Temperature {
-    if succeeds and has_one_short(probe.bits, reading.encode(probe.bits, actual), wire_slots()) {
-      result == actual
+    every stay: Int {
+      if succeeds
+          and has_one_short(probe.bits, reading.encode(probe.bits, actual), stay, wire_slots()) {
+        result == actual and stay > 0
+      }
     }
   } by {
     reading.one_short_changes_no_temperature(probe.bits, wire_slots())

@@ -57,22 +57,25 @@ pub spec fn is_healthy_reading(serial: u64, answer: u64, slots: [Slot]) -> Bool 
   every at, slot in slots { slot.level == reading_level(serial, answer, slots, at) }
 }
 
-// The same, except that a short held the wire low in one run of slots, of any length.
-pub spec fn has_one_short(serial: u64, answer: u64, slots: [Slot]) -> Bool {
+// Whether this probe was connected for just the first `stay` slots, which may be all or none, and
+// nothing else interfered but a short that held the wire low in one run of slots, of any length.
+pub spec fn has_one_short(serial: u64, answer: u64, stay: Int, slots: [Slot]) -> Bool {
   any from in 0..=slots.size {
-    any to in from..=slots.size { is_shorted_between(serial, answer, slots, from, to) }
+    any to in from..=slots.size { is_shorted_between(serial, answer, stay, slots, from, to) }
   }
 }
 
 pub spec fn is_shorted_between(
   serial: u64,
   answer: u64,
+  stay: Int,
   slots: [Slot],
   from: Int,
   to: Int,
 ) -> Bool {
   every at, slot in slots {
-    slot.level == (reading_level(serial, answer, slots, at) and not (from <= at < to))
+    unshorted = if at < stay { reading_level(serial, answer, slots, at) } else { slot.sent }
+    slot.level == (unshorted and not (from <= at < to))
   }
 }
 

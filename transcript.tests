@@ -38,11 +38,12 @@ test "a simulated reading is a healthy one" (id: ProbeId, temperature: Temperatu
   expect recorded_reading(id, temperature).size == 107
 }
 
-fn recorded_short(id: ProbeId, after: u8, ticks: u8) -> List<Slot> {
+fn recorded_short(id: ProbeId, stay: u8, after: u8, ticks: u8) -> List<Slot> {
   spec serial = Serial(id).bits
-  tested claim has_one_short(serial, reading.encode(serial, probe(id).temperature), result)
+  tested claim has_one_short(serial, reading.encode(serial, probe(id).temperature), stay, result)
 
   var recorder = Recorder { silo: silo_of([id, id ^ 1]) }
+  recorder.silo.schedule(1 + Int(stay), :unplug(Serial(id).bits))  // The reset is a tick too.
   recorder.silo.schedule(after, :short(ticks))
   with Wire = edit recorder {
     _ = read_temperature(Serial(id)) catch _ {}
@@ -54,7 +55,13 @@ fn recorded_short(id: ProbeId, after: u8, ticks: u8) -> List<Slot> {
 test "a simulated short is one short" {
   set_max_claim_steps(100_000_000)
   set_time_limit(120s)
-  expect recorded_short(5, each(73, 80, 100), each(1, 4)).size == 107
+  expect recorded_short(5, 255, each(73, 80, 100), each(1, 4)).size == 107
+}
+
+test "a simulated dropout and short are a stay and one short" {
+  set_max_claim_steps(100_000_000)
+  set_time_limit(120s)
+  expect recorded_short(5, each(0, 85), 80, 4).size == 107
 }
 
 const spots: List<Spot> = [:a, :b, :h]

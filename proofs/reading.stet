@@ -1,17 +1,19 @@
-// Why one short can't turn a reading into another.
+// Why one short can't turn a reading into another, even if the probe drops out.
 
 part of reading
 
 pub proof fn one_short_changes_no_temperature(serial_bits: u64, slots: [Slot]) {
   claim every actual: Temperature {
     every heard: Temperature {
-      if is_whole_reading(serial_bits, encode(serial_bits, heard), slots)
-          and has_one_short(serial_bits, encode(serial_bits, actual), slots) {
-        heard == actual
+      every stay: Int {
+        if is_whole_reading(serial_bits, encode(serial_bits, heard), slots)
+            and has_one_short(serial_bits, encode(serial_bits, actual), stay, slots) {
+          heard == actual and stay > 0
+        }
       }
     }
   } by {
-    short_is_noticed(serial_bits, actual, heard, slots)
+    short_is_noticed(serial_bits, actual, heard, stay, slots)
   }
 }
 
@@ -19,6 +21,7 @@ proof fn short_is_noticed(
   serial_bits: u64,
   actual: Temperature,
   heard: Temperature,
+  stay: Int,
   slots: [Slot],
 ) {
   spec sent = encode(serial_bits, actual)
@@ -26,11 +29,13 @@ proof fn short_is_noticed(
 
   require is_whole_reading(serial_bits, received, slots)
 
-  claim if has_one_short(serial_bits, sent, slots) { heard == actual }
+  claim if has_one_short(serial_bits, sent, stay, slots) { heard == actual and stay > 0 }
 
   prove every from in 0..=107 {
     every to in from..=107 {
-      if is_shorted_between(serial_bits, sent, slots, from, to) { heard == actual }
+      if is_shorted_between(serial_bits, sent, stay, slots, from, to) {
+        heard == actual and stay > 0
+      }
     }
   } by {
     cleared_run_is_noticed(serial_bits, actual, heard, 105 - to, 105 - from)
