@@ -44,7 +44,7 @@ The wire rests high, and anyone who pulls it low wins. Every exchange begins wit
 | Command | What follows | Slots in all |
 |-|-|-|
 | Search, `0xf0` | For each of the 64 bits, the probes send the bit and its complement. The driver sends its choice, and those that differ go quiet. | 202 |
-| Read, `0x55` | The driver sends a serial number. That probe sends a signed 16-bit temperature, a 1, and the CRC of its id and that temperature. | 107 |
+| Read, `0x55` | The driver sends a serial number. That probe sends a signed 16-bit temperature, a 1 and a 0, and the CRC of its id and that temperature. | 108 |
 
 The probe ends both with a *sign-off*, a high slot and then a low one, which neither a silent wire nor a shorted one can give. The driver also listens to each bit that it sends, and abandons the exchange if the wire differs.
 
@@ -65,7 +65,7 @@ The claims speak of the level that the driver sent in each slot, and the level t
 **A reading**
 - It gives a temperature only if, after one reset, the wire carried the command, that probe's serial number, that temperature with its checksum, and a sign-off.
 - It succeeds, with the probe's own temperature, if the reset is answered, the probe stays connected and nothing else disturbs the wire.
-- If that probe stays connected, and the only disturbance is one short, of any length, it gives that probe's temperature or fails.
+- If the wire shorts once, for any length of time, it gives that probe's temperature or fails, even if the probe drops out too. If the probe isn't there, it fails.
 
 **Both**
 - Every `Serial` has passed its checksum, and both checksums are CRC-16/CCITT-FALSE, as defined a bit at a time.

@@ -224,7 +224,7 @@ pub fn read_temperature(probe: Serial) -> Temperature fails ReadError uses Wire 
 fn request_reading(probe: Serial) -> u64? {
   claim if succeeds and result is some(bits) { is_whole_reading(probe.bits, bits, wire_slots()) }
   claim every answer: u64 {
-    if answer < 1 << 33 and is_healthy_reading(probe.bits, answer, wire_slots()) {
+    if answer < 1 << 34 and is_healthy_reading(probe.bits, answer, wire_slots()) {
       succeeds and result == answer
     }
   }

@@ -5,7 +5,7 @@ pub const read_command: u8 = 0x55
 
 pub const command_size = 8
 pub const serial_size = 64
-pub const reading_size = 33
+pub const reading_size = 34
 
 // Every field is sent from its highest bit to its lowest, so the search meets serial numbers in
 // numerical order. A bit's place counts from the lowest.

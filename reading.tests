@@ -7,7 +7,7 @@ test "a temperature is shown in degrees" {
   expect "{Temperature { hundredths: i16(hundredths) }}" == text
 }
 
-expect encode(serial_bits, Temperature { hundredths: -5 }) == ((0xfffb << 17) | 0x1_2db2)
+expect encode(serial_bits, Temperature { hundredths: -5 }) == ((0xfffb << 18) | 0x2_2db2)
 
 test "a reading decodes to its temperature" (serial: u64, temperature: Temperature) {
   expect decode(serial, encode(serial, temperature)) == temperature
@@ -15,7 +15,7 @@ test "a reading decodes to its temperature" (serial: u64, temperature: Temperatu
 
 test "a reading with one, two or three wrong bits is refused" {
   bits = encode(serial_bits, Temperature { hundredths: 2150 })
-  for a in 0..33 {
+  for a in 0..34 {
     for b in 0..=a {
       for c in 0..=b {
         damage = (u64(1) << a) | (u64(1) << b) | (u64(1) << c)
@@ -35,6 +35,6 @@ test "any damage to just the temperature, or just the checksum, is refused" {
   bits = encode(serial_bits, Temperature { hundredths: 2150 })
   for damage in 1..1 << 16 {
     expect decode(serial_bits, bits ^ u64(damage)) is none
-    expect decode(serial_bits, bits ^ (u64(damage) << 17)) is none
+    expect decode(serial_bits, bits ^ (u64(damage) << 18)) is none
   }
 }

@@ -19,12 +19,12 @@ pub spec fn wire_slots() -> [Slot] {
 // If it expects one bit and hears the other, it goes quiet until the next reset.
 pub type Role = expects(Bool) | sends(Bool)
 
-// A probe's role in a reading, `at` slots after the reset. `answer` is the 33 bits that it sends.
+// A probe's role in a reading, `at` slots after the reset. `answer` is the 34 bits that it sends.
 pub spec fn reading_role(serial: u64, answer: u64, at: Int) -> Role {
   if at < 8 { return :expects(has_bit(0x55, 7 - at)) }
   if at < 72 { return :expects(has_bit(serial, 71 - at)) }
-  if at < 105 { return :sends(has_bit(answer, 104 - at)) }
-  :sends(at != 106)
+  if at < 106 { return :sends(has_bit(answer, 105 - at)) }
+  :sends(at != 107)
 }
 
 // The slot in which the driver and the probe both play their parts, and nothing else interferes.
@@ -37,7 +37,7 @@ pub spec fn Role.clean_slot(self) -> Slot {
 
 // Whether the driver addressed this probe, and then heard this answer and the sign-off.
 pub spec fn is_whole_reading(serial: u64, answer: u64, slots: [Slot]) -> Bool {
-  slots.size == 107
+  slots.size == 108
     and every at, slot in slots { slot == reading_role(serial, answer, at).clean_slot() }
 }
 

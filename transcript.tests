@@ -35,7 +35,7 @@ fn recorded_reading(id: ProbeId, temperature: Temperature) -> List<Slot> {
 }
 
 test "a simulated reading is a healthy one" (id: ProbeId, temperature: Temperature) {
-  expect recorded_reading(id, temperature).size == 107
+  expect recorded_reading(id, temperature).size == 108
 }
 
 fn recorded_short(id: ProbeId, stay: u8, after: u8, ticks: u8) -> List<Slot> {
@@ -55,13 +55,13 @@ fn recorded_short(id: ProbeId, stay: u8, after: u8, ticks: u8) -> List<Slot> {
 test "a simulated short is one short" {
   set_max_claim_steps(100_000_000)
   set_time_limit(120s)
-  expect recorded_short(5, 255, each(73, 80, 100), each(1, 4)).size == 107
+  expect recorded_short(5, 255, each(73, 80, 100), each(1, 4)).size == 108
 }
 
 test "a simulated dropout and short are a stay and one short" {
   set_max_claim_steps(100_000_000)
   set_time_limit(120s)
-  expect recorded_short(5, each(0, 85), 80, 4).size == 107
+  expect recorded_short(5, each(0, 85), 80, 4).size == 108
 }
 
 const spots: List<Spot> = [:a, :b, :h]

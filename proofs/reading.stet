@@ -31,14 +31,26 @@ proof fn short_is_noticed(
 
   claim if has_one_short(serial_bits, sent, stay, slots) { heard == actual and stay > 0 }
 
-  prove every from in 0..=107 {
-    every to in from..=107 {
+  prove every from in 0..=108 {
+    every to in from..=108 {
       if is_shorted_between(serial_bits, sent, stay, slots, from, to) {
         heard == actual and stay > 0
       }
     }
   } by {
-    cleared_run_is_noticed(serial_bits, actual, heard, 105 - to, 105 - from)
+    if stay >= 108 {
+      cleared_run_is_noticed(serial_bits, actual, heard, 106 - to, 106 - from)
+    } else {
+      // The short made the sign-off's low slot, so it began after the high one. The 0 in the middle
+      // was then the probe's own, and so was the temperature before it.
+      prove slots[106].level and not slots[107].level
+      prove from == 107
+      prove not slots[89].level
+      prove stay > 89
+      prove every place in 18..34 { slots[105 - place].level == has_bit(sent, place) }
+      prove every place in 18..34 { has_bit(received, place) == has_bit(sent, place) }
+      bits_decide_a_word(sent >> 18, received >> 18)
+    }
   }
 }
 
@@ -53,16 +65,16 @@ proof fn cleared_run_is_noticed(
   spec sent = encode(serial_bits, actual)
   spec received = encode(serial_bits, heard)
 
-  require every place in 0..33 {
+  require every place in 0..34 {
     has_bit(received, place) == (has_bit(sent, place) and not (from <= place < to))
   }
 
   claim heard == actual
 
   // The 1 in the middle survived, so the run lies in just the checksum, or just the temperature.
-  prove has_bit(sent, 16) and has_bit(received, 16)
-  if to <= 16 or to <= from {
-    bits_decide_a_word(sent >> 17, received >> 17)
+  prove has_bit(sent, 17) and has_bit(received, 17)
+  if to <= 17 or to <= from {
+    bits_decide_a_word(sent >> 18, received >> 18)
   } else {
     bits_decide_a_word(sent & 0xffff, received & 0xffff)
     checksum.last_16_bits_are_protected(

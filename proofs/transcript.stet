@@ -4,13 +4,13 @@ part of transcript
 
 // On a healthy wire, the bits that follow a probe's address are that probe's answer.
 pub proof fn healthy_reading_has_its_answer(serial: u64, received: u64, slots: [Slot]) {
-  require slots.size >= 105, received < 1 << 33
-  require every at in 0..105 { slots[at] == reading_role(serial, received, at).clean_slot() }
+  require slots.size >= 106, received < 1 << 34
+  require every at in 0..106 { slots[at] == reading_role(serial, received, at).clean_slot() }
 
   claim every answer: u64 {
-    if answer < 1 << 33 and is_healthy_reading(serial, answer, slots) { received == answer }
+    if answer < 1 << 34 and is_healthy_reading(serial, answer, slots) { received == answer }
   } by {
-    prove every place in 0..33 { slots[104 - place].level == has_bit(answer, place) }
+    prove every place in 0..34 { slots[105 - place].level == has_bit(answer, place) }
     prove every place in 0..64 { has_bit(received, place) == has_bit(answer, place) }
   }
 }

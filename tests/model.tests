@@ -22,7 +22,7 @@ fn PlainProbe.level(self) -> Bool {
   if heard.size < 72 or heard[..72] != read_bits + serial { return true }
 
   value = bits_of(u16.wrap(@probe.temperature.hundredths), 16)
-  answer = value + [true] + checksum_of(serial[..48] + value) + [true, false]
+  answer = value + [true, false] + checksum_of(serial[..48] + value) + [true, false]
   answer.get(heard.size - 72) else true
 }
 

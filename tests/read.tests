@@ -6,7 +6,7 @@ import ./helpers { probe, silo_of }
 
 // A reading is a reset, the command, the serial number, the probe's answer and its sign-off.
 const answer_tick = 1 + 8 + 64
-const sign_off_tick = answer_tick + 33
+const sign_off_tick = answer_tick + 34
 const ticks_per_reading = sign_off_tick + 2
 
 test "each probe gives its own temperature" (temperatures: Map<ProbeId, Temperature>) {

@@ -29,7 +29,7 @@ test "a pass in which a 0 didn't get through is run again" {
 }
 
 test "a reading in which a 0 didn't get through is abandoned at once" {
-  for weak_slot in 0..107 {
+  for weak_slot in 0..108 {
     with Wire = Weak { silo: silo_of([0, 1]), weak_slot } {
       temperature = read_temperature(Serial(0)) catch :disturbed {
         expect Wire.lost_a_zero and Wire.silo.slots == weak_slot + 1
