@@ -41,14 +41,12 @@ proof fn short_is_noticed(
     if stay >= 108 {
       cleared_run_is_noticed(serial_bits, actual, heard, 106 - to, 106 - from)
     } else {
-      // The short made the sign-off's low slot, so it began after the high one. The 0 in the middle
-      // was then the probe's own, and so was the temperature before it.
+      // The short made the sign-off's low slot, so it began after the high one.
       prove slots[106].level and not slots[107].level
-      prove from == 107
-      prove not slots[89].level
+
+      // The 0 in the middle was then the probe's own, and so was the temperature before it.
       prove stay > 89
       prove every place in 18..34 { slots[105 - place].level == has_bit(sent, place) }
-      prove every place in 18..34 { has_bit(received, place) == has_bit(sent, place) }
       bits_decide_a_word(sent >> 18, received >> 18)
     }
   }
