@@ -76,6 +76,6 @@ The proofs stop at the port. A device or a run of shorts that puts a probe's exa
 ## What's only tested
 - The simulator's probes behave as transcript.stet says, so its runs meet the conditions above. It also agrees, slot by slot, with a plain simulator in which each probe listens for itself.
 - `max_passes` is 100,000 by default, and a search finds that many probes.
-- One short during a search invents no probe. A pass in which a 0 didn't get through costs one more pass.
+- One short during a search invents no probe, even if a probe drops out too. A pass in which a 0 didn't get through costs one more pass.
 - Which error a failed reading gives, such as `:no_answer` for a probe that drops out at any tick.
 - Up to three wrong bits in a serial number or a reading are caught. Like any 16-bit checksum, it passes about one in 65,536 messages that are garbled at random.

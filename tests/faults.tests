@@ -88,6 +88,19 @@ test "a brief short neither hides a probe nor invents one" {
   }
 }
 
+test "a dropout invents no probe, even if a short looks like its sign-off" {
+  id: ProbeId = each(0, 1, Spot.g.id, Spot.h.id)
+  for tick in 0..ticks_per_pass {
+    with Wire = silo_of([id]) {
+      Wire.schedule(tick, :unplug(Serial(id).bits))
+      Wire.schedule(ticks_per_pass - 1, :short(1))
+      survey = find_probes()
+      expect_survivors(survey, [], [id])
+      expect survey.refused.is_empty()
+    }
+  }
+}
+
 test "a lasting short fails the search at the next reset" {
   for tick in 0..2 * ticks_per_pass - 1 {
     with Wire = silo_of([1, 2]) {
