@@ -40,3 +40,13 @@ test "a reading in which a 0 didn't get through is abandoned at once" {
     }
   }
 }
+
+test "the error for a disturbed reading is true whichever way the bit changed" {
+  // The command begins with a 0 and then a 1. Either the 0 reads high, or a short takes the 1.
+  var wire = Weak { silo: silo_of([0]), weak_slot: each(0, -1) }
+  wire.silo.schedule(2, :short(1))
+  with Wire = edit wire {
+    text = "{read_temperature(Serial(0))}" catch error { "{error}" }
+    expect text == "the wire didn't carry a bit that the driver sent"
+  }
+}
