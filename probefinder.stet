@@ -166,7 +166,7 @@ fn Survey.record(edit self, bits: u64) {
 
 pub table ReadError | message: Str {
   shorted           | "the wire is shorted"
-  disturbed         | "something else pulled the wire low during the reading"
+  disturbed         | "the wire didn't carry a bit that the driver sent"
   no_answer         | "the probe didn't answer, or dropped out before it had finished"
   bad_checksum      | "the reading failed its checksum"
 }
