@@ -34,7 +34,7 @@ demo/main.stet surveys a silo in which several things go wrong. Build it with `s
 | `find_probes(max_passes = 100_000)` | Returns `probes`, in rising order, and `refused`, the bits of each serial number that failed its checksum. It fails with `:shorted` or `:too_many_passes`. |
 | `read_temperature(serial)` | Returns hundredths of a degree Celsius. It fails with `:no_answer`, `:bad_checksum`, `:disturbed` or `:shorted`, and is safe to try again. |
 | `Serial(id)`, `Serial.from_bits(bits)` | Make a serial number from a 48-bit id, or check a saved one's `bits`. |
-| `Wire` | The port that the driver uses. To drive another bus, provide its `reset()` and `slot(level)`. |
+| `Wire` | The port that the driver uses. To drive another bus, provide its `reset()` and `slot(level)`. Neither may sleep or wait for a device. |
 | `Silo(probes)` | A simulated `Wire`. It counts bus time in `resets` and `slots`, each of which is one tick. |
 | `silo.schedule(after, event)` | After that many ticks, does `:unplug(bits)`, `:plug(probe)` or `:short(ticks)`. |
 
@@ -57,7 +57,7 @@ The claims speak of the level that the driver sent in each slot, and the level t
 
 **A search**
 - It ends, after at most `max_passes` resets, with at most 202 slots after each. It fails only if a reset finds the wire shorted, or all those passes were used.
-- If it succeeds, it reports every probe that stayed connected, whatever else happened on the wire. Staying connected means that no reset was met with silence, and the wire was low in every slot in which that probe should pull it. A probe with a damaged serial number is in `refused`, and any other is in `probes`.
+- If it succeeds, it reports every probe that stayed connected, whatever else happened on the wire. Staying connected means that no reset was met with silence, and the wire was low in every slot in which that probe should pull it. A probe with a damaged serial number is in `refused`, and any other is in `probes`. A probe that lost contact, however briefly, may be left out with no error.
 - It reports just the serial numbers that it heard to the end: in one pass, the wire carried the command, all 64 bits and the sign-off. So it reports nothing if the wire is always high, or always low, when the driver leaves it alone.
 - It reports none twice, and both lists are in rising order.
 - If the wire differs from what the driver sent only where a probe pulls it low, then however the probes come and go, it invents no probe and takes at most one pass for each, or one on an empty wire. So it doesn't run out of passes if `max_passes` allows that many. If there are probes and they all stay connected, a search that succeeds has taken exactly one pass for each.
@@ -71,7 +71,7 @@ The claims speak of the level that the driver sent in each slot, and the level t
 - Every `Serial` has passed its checksum, and both checksums are CRC-16/CCITT-FALSE, as defined a bit at a time.
 - Nothing panics, unless a caller passes a number outside its type, such as an id of over 48 bits, or the simulator's count of resets or slots passes 2^56. Those are checked at run time.
 
-The proofs stop at the port. A device or a run of shorts that puts a probe's exact levels on the wire is taken for that probe.
+The proofs stop at the port. Whatever puts a probe's exact levels on the wire is taken for that probe. So two shorts in one reading, or two probes with one serial number, can give a wrong temperature whose checksum happens to be right, and several shorts in a search can invent a serial number, which is nearly always refused.
 
 ## What's only tested
 - The simulator's probes behave as transcript.stet says, so its runs meet the conditions above. It also agrees, slot by slot, with a plain simulator in which each probe listens for itself.
