@@ -6,7 +6,7 @@
 - **Should a search say that it lost contact?** If the whole cable is out for one tick, a search can succeed with few probes or none, such as 3 of 36, and looks like any other. SPEC.md allows that, since they didn't stay connected. `Survey` could instead say that a branch died or a reset went unanswered, so that a caller knows to search again.
 - **Should a search outlast a brief short?** One that covers a reset fails the search, as nearly half of all 20-tick shorts do, and the caller starts again. The driver could instead retry the reset a few times, and keep what it has found.
 - **Should a search give up early on a pass that keeps failing?** A glitch that repeats, such as one in every 100 slots, can spoil the same pass each time, until all of `max_passes` are spent. By default that's 20 million slots, for no result. A limit on retries would fail sooner, but might give up on a wire that would have recovered.
-- **Is a 16-bit checksum enough for a reading?** Two shorts in one reading give a wrong temperature about once in a million, such as 0.00 for 21.77. Two probes with one serial number give one that's neither's about once in 15,000. A longer checksum would make both rarer, for more bus time.
+- **Is a 16-bit checksum enough for a reading?** In trials, two shorts in one reading gave a wrong temperature about once in a million, such as 0.00 for 21.77. Two probes with one serial number gave one that's neither's about once in 15,000. A longer checksum would make both rarer, for more bus time.
 - **Will the driver run a real bus?** SPEC.md's is simulated, so `Wire`'s operations can't wait. A provider that sleeps or calls a device would need them declared with `within`, and new errors for a late answer.
 
 ## Rules that must always hold

@@ -65,7 +65,7 @@ The claims speak of the level that the driver sent in each slot, and the level t
 **A reading**
 - It gives a temperature only if, after one reset, the wire carried the command, that probe's serial number, that temperature with its checksum, and a sign-off.
 - It succeeds, with the probe's own temperature, if the reset is answered, the probe stays connected and nothing else disturbs the wire.
-- If the wire shorts once, for any length of time, it gives that probe's temperature or fails, even if the probe drops out too. If the probe isn't there, it fails.
+- If the only disturbance is one short, of any length, it gives that probe's temperature or fails, even if the probe drops out too. If the probe was never there, it fails.
 
 **Both**
 - Every `Serial` has passed its checksum, and both checksums are CRC-16/CCITT-FALSE, as defined a bit at a time.
