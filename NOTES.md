@@ -1,13 +1,7 @@
 # Notes
 
 ## Open questions
-- **How many passes may a search take?** SPEC.md says that a search always ends, and sets no limit on probes. A broken device that answers both ways at every bit looks like 2^64 probes, and no driver can tell the difference. So a search fails after a number of passes that the caller can set, 100,000 by default.
-- **What about a probe that is plugged in, or back in, during a search?** SPEC.md doesn't say. It may be reported or not, but never twice.
-- **Should a search say that it lost contact?** If the whole cable is out for one tick, a search can succeed with few probes or none, such as 3 of 36, and looks like any other. SPEC.md allows that, since they didn't stay connected. `Survey` could instead say that a branch died or a reset went unanswered, so that a caller knows to search again.
-- **Should a search outlast a brief short?** One that covers a reset fails the search, as nearly half of all 20-tick shorts do, and the caller starts again. The driver could instead retry the reset a few times, and keep what it has found.
-- **Should a search give up early on a pass that keeps failing?** A glitch that repeats, such as one in every 100 slots, can spoil the same pass each time, until all of `max_passes` are spent. By default that's 20 million slots, for no result. A limit on retries would fail sooner, but might give up on a wire that would have recovered.
-- **Is a 16-bit checksum enough for a reading?** In trials, two shorts in one reading gave a wrong temperature about once in a million, such as 0.00 for 21.77. Two probes with one serial number gave one that's neither's about once in 15,000. A longer checksum would make both rarer, for more bus time.
-- **Will the driver run a real bus?** SPEC.md's is simulated, so `Wire`'s operations can't wait. A provider that sleeps or calls a device would need them declared with `within`, and new errors for a late answer.
+- **Which branches count as left for later?** A pass can go by several forks, and the next pass goes back only to the deepest. The ticket's cases show the warning just for that one. Here they all count, since each had shown that a probe was there: with ids 0, 1 and 2, and 2 unplugged at tick 203, the search warns. The price is more warnings from noise, since a short in a pass can look like a fork.
 
 ## Rules that must always hold
 1. Every probe that stays connected throughout a search is reported, however many others vanish.
@@ -15,11 +9,17 @@
 3. A serial number or a reading that fails its checksum is refused.
 4. A silent or shorted wire is never mistaken for a probe, or for a temperature, and nor is a dropout together with one short.
 5. A search always ends, whatever the wire does.
-6. A healthy wire costs one pass per probe.
+6. A healthy wire costs one pass per probe, and never raises `lost_contact`.
+7. If the whole cable drops out at any tick after a reset was answered, and nothing else goes wrong, the search either reports every probe or raises `lost_contact`.
+8. One short of at most `max_retries` ticks never fails a search that has passes to spare, and never hides a connected probe.
 
 ## Other rules
-- A search that finds the wire shorted at a reset fails at once, even if the short is brief, and returns none of the probes that it had found.
+- `lost_contact` is true just when a reset met silence after an earlier one was answered, a pass stopped because no probe answered on its branch or none signed off, or a branch that was left for later turned out to be empty. The search still succeeds, and the warning costs no bus time.
+- A shorted reset is tried again at once, and the search keeps what it has found. It isn't a pass, and it doesn't count as answered.
 - A pass in which the wire changes a bit that the driver sent, either way, is run again, and counts toward `max_passes`. A reading fails with `:disturbed`.
+- The forks that such a pass saw are forgotten, since they may be noise. A branch that it had found empty still raises `lost_contact`.
+- A shorted reset, or a pass that has to be run again, is a setback. A search puts up with `max_retries` in a row, 1,000 by default, and any other pass starts the count over. At the next it fails, with `:shorted` if that one was a reset, and otherwise with `:noisy`, even if that pass was the last of `max_passes`.
+- A probe that is plugged in, or back in, during a search may be reported or not.
 - A probe that was found and then dropped out stays in the search's result.
 - A probe with a damaged serial number costs a pass like any other, and can't be read.
 - Two probes with the same serial number are reported as one, and their readings collide, which nearly always fails the checksum unless they agree.
