@@ -57,7 +57,10 @@ pub SearchError is Shown {
 //
 // A healthy wire takes one pass per probe. A broken device can look like an endless supply of
 // probes, so the search fails if it needs more than max_passes.
-pub fn find_probes(max_passes: Size = 100_000) -> Survey fails SearchError uses Wire {
+//
+// A shorted reset is tried again, up to max_retries times in a row.
+pub fn find_probes(max_passes: Size = 100_000, max_retries: Size = 1000) -> Survey fails SearchError
+    uses Wire {
   claim terminates
   claim Wire.reset.calls.size <= max_passes
   claim (fails :shorted) == (Wire.reset returned :shorted)
@@ -132,26 +135,34 @@ pub fn find_probes(max_passes: Size = 100_000) -> Survey fails SearchError uses 
     }
   }
 
-  var survey = Survey {}, floor: u64 = 0
+  var survey = Survey {}, floor: u64 = 0, retries_left = max_retries
   proof walk.first_branch_is_the_whole_tree()
   for passes in 0..max_passes {
     invariant Wire.reset.calls.size == passes
     invariant survey.is_done_below(floor)
     invariant survey.has_wasted_no_pass(floor, passes)
 
-    match Wire.reset() {
-      :present => {}
-      :silent => return survey
-      :shorted => fail SearchError.shorted
-    }
+    if not wake_probes(edit retries_left) { return survey }
 
     outcome = pass.run(floor)
+    retries_left = max_retries
     if outcome.bits is some(bits) { survey.record(bits) }
     proof walk.each_pass_takes_a_probe(floor, outcome.next_floor else floor)
     floor = outcome.next_floor else return survey
   }
 
   fail SearchError.too_many_passes(max_passes)
+}
+
+// Resets the wire until it isn't shorted, and returns whether any probe answered.
+fn wake_probes(edit retries_left: Size) -> Bool fails SearchError {
+  loop {
+    match Wire.reset() {
+      :present => return true
+      :silent => return false
+      :shorted => retries_left = Size.of(retries_left - 1) else fail SearchError.shorted
+    }
+  }
 }
 
 spec fn is_rising(serials: [u64]) -> Bool {

@@ -73,16 +73,12 @@ test "probes that come and go at random cost no steady one, and no extra pass" (
   }
 }
 
-test "a brief short neither hides a probe nor invents one" {
-  ticks = each(1, 2, 3, 60, 190)
+test "a short of max_retries ticks doesn't fail a search, hide a probe or invent one" {
+  ticks = each(1, 2, 3, 20, 60, 190, 1000)
   for tick in 0..=2 * ticks_per_pass {
     with Wire = silo_of([1, Spot.h.id]) {
       Wire.schedule(tick, :short(ticks))
-      survey = find_probes() catch :shorted {
-        expect Wire.ticks() <= tick + ticks  // The short was still there at the last reset.
-        continue
-      }
-
+      survey = find_probes(max_retries: ticks)
       expect survey == Survey { probes: [Serial(1), Serial(Spot.h.id)] }
     }
   }
@@ -101,12 +97,12 @@ test "a dropout invents no probe, even if a short looks like its sign-off" {
   }
 }
 
-test "a lasting short fails the search at the next reset" {
+test "a lasting short fails the search once its retries are used up" {
   for tick in 0..2 * ticks_per_pass - 1 {
     with Wire = silo_of([1, 2]) {
       Wire.schedule(tick, :short(1_000_000))
-      expect find_probes() fails :shorted
-      expect Wire.ticks() <= tick + ticks_per_pass
+      expect find_probes(max_retries: 5) fails :shorted
+      expect Wire.ticks() <= tick + ticks_per_pass + 5
     }
   }
 }
@@ -118,7 +114,8 @@ test "no mix of mishaps hides a steady probe" (mishaps: List<Mishap>) {
   with Wire = silo_of(Spot.all.map(spot => spot.id)) {
     for mishap in mishaps { Wire.schedule(mishap.tick, mishap.event()) }
     survey = find_probes() catch :shorted {
-      expect mishaps.any(mishap => mishap.trouble is :short(_))
+      expect mishaps.sum(mishap => if mishap.trouble is :short(ticks) { Int(ticks) } else { 0 })
+        > 1000
       return
     }
 

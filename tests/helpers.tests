@@ -8,6 +8,8 @@ pub fn probe(id: ProbeId) -> Probe {
 
 pub fn silo_of(ids: [ProbeId]) -> Silo { Silo(ids.map(id => probe(id))) }
 
+pub fn ids_up_to(last: ProbeId) -> List<ProbeId> { List.filled_by(Int(last), at => u64(at + 1)) }
+
 pub fn ids_in(survey: Survey) -> List<ProbeId> { survey.probes.map(serial => serial.id()) }
 
 // A few ids that share long prefixes, so that generated mishaps often strike neighbors in the tree.
