@@ -12,6 +12,9 @@ pub data Pass {
   // The serial number that the pass reached, not yet checked. This is none for a dead branch.
   bits: u64?,
   next_floor: u64?,
+
+  // The wire didn't carry a bit that the driver sent, so the pass has to be run again.
+  is_spoiled: Bool = false,
   slots: ProofOnly<List<Slot>>,
 }
 
@@ -105,8 +108,7 @@ pub fn run(floor: u64) -> Pass {
     bits = confirm(edit exchange, walk.path)
     Pass { bits, next_floor: walk.next_floor, slots: exchange.slots }
   } catch _ {
-    // A disturbed pass is run again from the same floor.
-    Pass { bits: none, next_floor: floor, slots: exchange.slots }
+    Pass { bits: none, next_floor: floor, is_spoiled: true, slots: exchange.slots }
   }
 }
 

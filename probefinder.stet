@@ -41,12 +41,13 @@ pub data Survey {
   refused: List<u64> = [],
 }
 
-pub type SearchError = shorted | too_many_passes(Size)
+pub type SearchError = shorted | noisy | too_many_passes(Size)
 
 pub SearchError is Shown {
   fn text(self) -> Text {
     match self {
       :shorted => "the wire is shorted"
+      :noisy => "the wire is too noisy to search"
       :too_many_passes(limit) => "the search didn't finish within max_passes, which is {limit}"
     }
   }
@@ -58,7 +59,8 @@ pub SearchError is Shown {
 // A healthy wire takes one pass per probe. A broken device can look like an endless supply of
 // probes, so the search fails if it needs more than max_passes.
 //
-// A shorted reset is tried again, up to max_retries times in a row.
+// A shorted reset or a spoiled pass is a setback, and is tried again. The search fails if it meets
+// more than max_retries of them in a row.
 pub fn find_probes(max_passes: Size = 100_000, max_retries: Size = 1000) -> Survey fails SearchError
     uses Wire {
   claim terminates
@@ -145,6 +147,11 @@ pub fn find_probes(max_passes: Size = 100_000, max_retries: Size = 1000) -> Surv
     if not wake_probes(edit retries_left) { return survey }
 
     outcome = pass.run(floor)
+    if outcome.is_spoiled {
+      retries_left = Size.of(retries_left - 1) else fail SearchError.noisy
+      continue
+    }
+
     retries_left = max_retries
     if outcome.bits is some(bits) { survey.record(bits) }
     proof walk.each_pass_takes_a_probe(floor, outcome.next_floor else floor)

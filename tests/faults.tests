@@ -159,5 +159,7 @@ test "a broken device can't keep a search going" {
 }
 
 test "a search gives up after 100,000 passes, unless its caller says otherwise" {
-  with Wire = Broken { habit: :holds_low } { expect find_probes() fails :too_many_passes(100_000) }
+  with Wire = Broken { habit: :holds_low } {
+    expect find_probes(max_retries: 100_000) fails :too_many_passes(100_000)
+  }
 }

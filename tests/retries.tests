@@ -1,7 +1,8 @@
 // How many setbacks a search puts up with.
 
-import probefinder { Wire, find_probes }
-import ./helpers { ids_in, ids_up_to, silo_of }
+import probefinder { SearchError, Wire, find_probes }
+import probefinder/simulator { Silo }
+import ./helpers { Spot, ids_in, ids_up_to, probe, silo_of }
 
 with Wire = silo_of(ids_up_to(36))
 
@@ -41,3 +42,49 @@ test "a search with no passes doesn't touch the wire" {
   expect find_probes(max_passes: 0) fails :too_many_passes(0)
   expect Wire.ticks() == 0
 }
+
+// Each glitch falls on a 1 that the driver sends, so every pass is spoiled after 98 slots.
+fn glitching_silo() -> Silo {
+  var silo = silo_of([Spot.h.id])
+  for count in reverse 0..1100 { silo.schedule(98 + 99 * count, :short(1)) }
+  silo
+}
+
+test "a repeating glitch fails a search at its 1,001st spoiled pass" with Wire = glitching_silo() {
+  expect find_probes() fails :noisy
+  expect (Wire.resets, Wire.slots) == (1001, 98_098)
+}
+
+test "a spoiled pass counts toward max_passes" with Wire = glitching_silo() {
+  expect find_probes(max_passes: 5) fails :too_many_passes(5)
+  expect Wire.resets == 5
+}
+
+test "a pass that exhausts both limits blames the noise" with Wire = glitching_silo() {
+  expect find_probes(max_passes: 5, max_retries: 4) fails :noisy
+  expect Wire.resets == 5
+}
+
+test "both kinds of setback share one count, and the last names the error" {
+  // These spoil a pass, short two resets, and spoil another pass.
+  Wire.schedule(1, :short(3))
+  Wire.schedule(5, :short(1))
+  (max_retries, error, resets) = each(
+    (0, SearchError.noisy, 1),
+    (1, SearchError.shorted, 2),
+    (2, SearchError.shorted, 3),
+    (3, SearchError.noisy, 4),
+  )
+  expect find_probes(max_retries: max_retries) fails error
+  expect Wire.resets == resets
+}
+
+test "a pass that finds no probe starts the count over too" with Wire = silo_of([0, Spot.h.id]) {
+  Wire.schedule(0, :short(2))
+  Wire.schedule(14, :unplug(probe(0).serial))  // The first pass stops at tick 15, past a fork.
+  Wire.schedule(16, :short(2))
+  expect ids_in(find_probes(max_retries: 2)) == [Spot.h.id]
+  expect Wire.resets == 6
+}
+
+expect "{SearchError.noisy}" == "the wire is too noisy to search"
