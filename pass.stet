@@ -15,6 +15,9 @@ pub data Pass {
 
   // The wire didn't carry a bit that the driver sent, so the pass has to be run again.
   is_spoiled: Bool = false,
+
+  // No probe answered where the pass had reason to expect one.
+  lost_contact: Bool,
   slots: ProofOnly<List<Slot>>,
 }
 
@@ -99,16 +102,27 @@ pub fn run(floor: u64) -> Pass {
         }
       }
 
-      bit = walk.choose(place, read_branches(edit exchange))
-        else return Pass { bits: none, next_floor: walk.next_floor, slots: exchange.slots }
+      bit = walk.choose(place, read_branches(edit exchange)) else return Pass {
+        bits: none,
+        next_floor: walk.next_floor,
+        lost_contact: true,
+        slots: exchange.slots,
+      }
+
       exchange.send_bit(bit)
     }
 
     prove is_heard(walk.path, exchange.slots)
     bits = confirm(edit exchange, walk.path)
-    Pass { bits, next_floor: walk.next_floor, slots: exchange.slots }
+    Pass { bits, next_floor: walk.next_floor, lost_contact: bits is none, slots: exchange.slots }
   } catch _ {
-    Pass { bits: none, next_floor: floor, is_spoiled: true, slots: exchange.slots }
+    Pass {
+      bits: none,
+      next_floor: floor,
+      is_spoiled: true,
+      lost_contact: false,
+      slots: exchange.slots,
+    }
   }
 }
 

@@ -39,6 +39,9 @@ pub data Survey {
 
   // The bits of each serial number that failed its checksum.
   refused: List<u64> = [],
+
+  // Something that had answered went quiet, so probes may be missing. Search again.
+  lost_contact: Bool = false,
 }
 
 pub type SearchError = shorted | noisy | too_many_passes(Size)
@@ -144,9 +147,14 @@ pub fn find_probes(max_passes: Size = 100_000, max_retries: Size = 1000) -> Surv
     invariant survey.is_done_below(floor)
     invariant survey.has_wasted_no_pass(floor, passes)
 
-    if not wake_probes(edit retries_left) { return survey }
+    if not wake_probes(edit retries_left) {
+      // Silence at the start is an empty wire.
+      if passes > 0 { survey.lost_contact = true }
+      return survey
+    }
 
     outcome = pass.run(floor)
+    if outcome.lost_contact { survey.lost_contact = true }
     if outcome.is_spoiled {
       retries_left = Size.of(retries_left - 1) else fail SearchError.noisy
       continue

@@ -30,6 +30,7 @@ fn run_healthy(probes: [Probe]) {
     "all are found",
   )
   check(silo.resets == probes.size, "one pass per probe")
+  check(not survey.lost_contact, "no warning")
 
   with Wire = edit silo {
     for at, serial in survey.probes {

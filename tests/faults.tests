@@ -79,7 +79,7 @@ test "a short of max_retries ticks doesn't fail a search, hide a probe or invent
     with Wire = silo_of([1, Spot.h.id]) {
       Wire.schedule(tick, :short(ticks))
       survey = find_probes(max_retries: ticks)
-      expect survey == Survey { probes: [Serial(1), Serial(Spot.h.id)] }
+      expect survey.probes == [Serial(1), Serial(Spot.h.id)] and survey.refused.is_empty()
     }
   }
 }
@@ -149,7 +149,7 @@ Broken is Wire {
 }
 
 test "a device that only answers resets isn't a probe" with Wire = Broken { habit: :says_nothing } {
-  expect find_probes(max_passes: 1) == Survey {}
+  expect find_probes(max_passes: 1) == Survey { lost_contact: true }
 }
 
 test "a broken device can't keep a search going" {

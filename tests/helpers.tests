@@ -12,6 +12,10 @@ pub fn ids_up_to(last: ProbeId) -> List<ProbeId> { List.filled_by(Int(last), at 
 
 pub fn ids_in(survey: Survey) -> List<ProbeId> { survey.probes.map(serial => serial.id()) }
 
+pub fn survey_of(ids: [ProbeId], lost_contact: Bool = false) -> Survey {
+  Survey { probes: ids.map(id => Serial(id)), lost_contact }
+}
+
 // A few ids that share long prefixes, so that generated mishaps often strike neighbors in the tree.
 pub table Spot | id: ProbeId {
   a            | 0x0000_0000_0000

@@ -2,19 +2,19 @@
 
 import probefinder { SearchError, Wire, find_probes }
 import probefinder/simulator { Silo }
-import ./helpers { Spot, ids_in, ids_up_to, probe, silo_of }
+import ./helpers { Spot, ids_up_to, probe, silo_of, survey_of }
 
 with Wire = silo_of(ids_up_to(36))
 
 test "a shorted reset is tried again, and isn't a pass" {
   Wire.schedule(609, :short(20))
-  expect ids_in(find_probes(max_passes: 36)) == ids_up_to(36)
+  expect find_probes(max_passes: 36) == survey_of(ids_up_to(36))
   expect (Wire.resets, Wire.slots) == (56, 7272)
 }
 
 test "a search puts up with 1,000 shorted resets in a row" {
   Wire.schedule(0, :short(1000))
-  expect ids_in(find_probes()) == ids_up_to(36)
+  expect find_probes() == survey_of(ids_up_to(36))
   expect Wire.resets == 1036
 }
 
@@ -33,7 +33,7 @@ test "with no retries, one shorted reset fails a search" {
 test "a pass starts the count of setbacks over" {
   Wire.schedule(0, :short(1000))
   Wire.schedule(1203, :short(1000))
-  expect ids_in(find_probes()) == ids_up_to(36)
+  expect find_probes() == survey_of(ids_up_to(36))
   expect (Wire.resets, Wire.slots) == (2036, 7272)
 }
 
@@ -83,7 +83,7 @@ test "a pass that finds no probe starts the count over too" with Wire = silo_of(
   Wire.schedule(0, :short(2))
   Wire.schedule(14, :unplug(probe(0).serial))  // The first pass stops at tick 15, past a fork.
   Wire.schedule(16, :short(2))
-  expect ids_in(find_probes(max_retries: 2)) == [Spot.h.id]
+  expect find_probes(max_retries: 2) == survey_of([Spot.h.id], lost_contact: true)
   expect Wire.resets == 6
 }
 

@@ -2,7 +2,7 @@
 
 import probefinder { ProbeId, Serial, Survey, Wire, find_probes }
 import probefinder/simulator { Probe, Silo }
-import ./helpers { ids_in, probe, silo_of }
+import ./helpers { ids_in, ids_up_to, probe, silo_of, survey_of }
 
 const last_id: ProbeId = (1 << 48) - 1
 
@@ -14,7 +14,7 @@ fn expect_one_pass_each(ids: [ProbeId]) {
   with Wire = silo_of(ids) {
     survey = find_probes()
     expect ids_in(survey) == distinct_ids
-    expect survey.refused.is_empty()
+    expect survey.refused.is_empty() and not survey.lost_contact
     expect Wire.resets == max(distinct_ids.size, 1)
     expect Wire.slots == distinct_ids.size * slots_per_pass
   }
@@ -22,6 +22,11 @@ fn expect_one_pass_each(ids: [ProbeId]) {
 
 test "a healthy wire gives every probe, in one pass each" (ids: List<ProbeId>) {
   expect_one_pass_each(ids)
+}
+
+test "three dozen probes take 36 resets and 7,272 slots" with Wire = silo_of(ids_up_to(36)) {
+  expect find_probes() == survey_of(ids_up_to(36))
+  expect (Wire.resets, Wire.slots) == (36, 7272)
 }
 
 test "every set of the ids at the two ends of the range is found" {
@@ -43,7 +48,7 @@ test "a damaged serial number is refused, and hides no other probe" {
   with Wire = Silo([probe(1), probe(2), probe(3), Probe { serial: damaged }]) {
     survey = find_probes()
     expect ids_in(survey) == [1, 2, 3]
-    expect survey.refused == [damaged]
+    expect survey.refused == [damaged] and not survey.lost_contact
     expect Wire.resets == 4
   }
 }

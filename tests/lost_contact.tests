@@ -1,0 +1,56 @@
+// When a search warns that it lost contact.
+
+import probefinder { ProbeId, Serial, Wire, find_probes }
+import probefinder/simulator { Silo }
+import ./helpers { Spot, ids_in, ids_up_to, probe, silo_of, survey_of }
+
+const ticks_per_pass = 203
+
+// The whole cable is out for some ticks, starting at this one.
+fn silo_with_outage(ids: [ProbeId], tick: Size, ticks: Size) -> Silo {
+  var silo = silo_of(ids)
+  for id in ids {
+    silo.schedule(tick, :unplug(Serial(id).bits))
+    silo.schedule(tick + ticks, :plug(probe(id)))
+  }
+
+  silo
+}
+
+test "a cable that's out for one tick raises the warning, and a second search finds all" {
+  with Wire = silo_with_outage(ids_up_to(36), each(609, 620), 1) {
+    expect find_probes() == survey_of([1, 2, 3], lost_contact: true)
+    expect Wire.resets == 4
+    expect find_probes() == survey_of(ids_up_to(36))
+  }
+}
+
+test "a cable that drops out at any tick after the first reset raises the warning" {
+  ids = each<List<ProbeId>>([0], [Spot.h.id], [0, 1, 2, Spot.h.id])
+  ticks = each(1, 2, ticks_per_pass, 1_000_000)
+  for tick in 1..ids.size * ticks_per_pass {
+    with Wire = silo_with_outage(ids, tick, ticks) { expect find_probes().lost_contact }
+  }
+}
+
+test "a cable that's out at the start looks like an empty wire, even after a shorted reset" {
+  with Wire = silo_with_outage([1, 2], 0, 3) {
+    Wire.schedule(0, :short(each(0, 2)))
+    expect find_probes() == survey_of([])
+  }
+}
+
+test "silence after a spoiled first pass raises the warning" {
+  with Wire = silo_with_outage([1, 2], 2, 1) {
+    Wire.schedule(1, :short(1))
+    expect find_probes() == survey_of([], lost_contact: true)
+  }
+}
+
+test "a probe can leave unnoticed, before anything has shown it or once it has been found" {
+  (leaving, found) = each<(ProbeId, List<ProbeId>)>((3, [1, 2]), (1, [1, 2, 3]))
+  with Wire = silo_of([1, 2, 3]) {
+    Wire.schedule(203, :unplug(Serial(leaving).bits))
+    expect find_probes() == survey_of(found)
+  }
+}
