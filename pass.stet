@@ -13,6 +13,9 @@ pub data Pass {
   bits: u64?,
   next_floor: u64?,
 
+  // The places at which branches are left for later, as a bit for each.
+  forks: u64,
+
   // The wire didn't carry a bit that the driver sent, so the pass has to be run again.
   is_spoiled: Bool = false,
 
@@ -37,7 +40,7 @@ pub spec fn saw_only(serials: [u64]) -> Bool {
 }
 
 // Looks for the lowest serial number that isn't below the floor. The wire has just been reset.
-pub fn run(floor: u64) -> Pass {
+pub fn run(floor: u64, forks: u64) -> Pass {
   claim result.slots == wire_slots() and result.slots.size <= 202
   claim never uses Wire.reset
   claim if succeeds and result.bits is not none {
@@ -73,7 +76,7 @@ pub fn run(floor: u64) -> Pass {
     }
   }
 
-  var exchange = Exchange()
+  var exchange = Exchange(), missed_branch = false
   {
     exchange.send(search_command, command_size)
     proof transcript.after_command(exchange.slots)
@@ -102,9 +105,12 @@ pub fn run(floor: u64) -> Pass {
         }
       }
 
-      bit = walk.choose(place, read_branches(edit exchange)) else return Pass {
+      branches = read_branches(edit exchange)
+      if walk.misses_branch(forks, place, branches) { missed_branch = true }
+      bit = walk.choose(place, branches) else return Pass {
         bits: none,
         next_floor: walk.next_floor,
+        forks: walk.forks,
         lost_contact: true,
         slots: exchange.slots,
       }
@@ -114,13 +120,20 @@ pub fn run(floor: u64) -> Pass {
 
     prove is_heard(walk.path, exchange.slots)
     bits = confirm(edit exchange, walk.path)
-    Pass { bits, next_floor: walk.next_floor, lost_contact: bits is none, slots: exchange.slots }
+    Pass {
+      bits,
+      next_floor: walk.next_floor,
+      forks: walk.forks,
+      lost_contact: missed_branch or bits is none,
+      slots: exchange.slots,
+    }
   } catch _ {
     Pass {
       bits: none,
       next_floor: floor,
+      forks,
       is_spoiled: true,
-      lost_contact: false,
+      lost_contact: missed_branch,
       slots: exchange.slots,
     }
   }

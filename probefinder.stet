@@ -140,7 +140,7 @@ pub fn find_probes(max_passes: Size = 100_000, max_retries: Size = 1000) -> Surv
     }
   }
 
-  var survey = Survey {}, floor: u64 = 0, retries_left = max_retries
+  var survey = Survey {}, floor: u64 = 0, forks: u64 = 0, retries_left = max_retries
   proof walk.first_branch_is_the_whole_tree()
   for passes in 0..max_passes {
     invariant Wire.reset.calls.size == passes
@@ -153,7 +153,7 @@ pub fn find_probes(max_passes: Size = 100_000, max_retries: Size = 1000) -> Surv
       return survey
     }
 
-    outcome = pass.run(floor)
+    outcome = pass.run(floor, forks)
     if outcome.lost_contact { survey.lost_contact = true }
     if outcome.is_spoiled {
       retries_left = Size.of(retries_left - 1) else fail SearchError.noisy
@@ -164,6 +164,7 @@ pub fn find_probes(max_passes: Size = 100_000, max_retries: Size = 1000) -> Surv
     if outcome.bits is some(bits) { survey.record(bits) }
     proof walk.each_pass_takes_a_probe(floor, outcome.next_floor else floor)
     floor = outcome.next_floor else return survey
+    forks = outcome.forks
   }
 
   fail SearchError.too_many_passes(max_passes)

@@ -1,11 +1,14 @@
 // Chooses the way down the tree of serial numbers, for one pass of a search.
 //
-// A search takes serial numbers in rising order, and all that it remembers between passes is a
-// floor: everything below it has been dealt with. A pass goes to the lowest serial number that
-// isn't below the floor, and the deepest branch that it passed over on the way is the next floor.
+// A search takes serial numbers in rising order, and steers by a floor: everything below it has
+// been dealt with. A pass goes to the lowest serial number that isn't below the floor, and the
+// deepest branch that it passed over on the way is the next floor.
 //
 // Backing out of a dead branch therefore needs nothing special. The pass stops, and the next one
 // starts from the branch that it last passed over.
+//
+// The way to the floor goes by every fork whose 1 branch is still to be searched. So a pass that's
+// given the places of those forks can tell if one of the branches has emptied.
 
 part proofs/walk
 
@@ -22,6 +25,9 @@ pub type Walk {
 
   // This is none if the pass has left no branch to come back for.
   pub readonly next_floor: u64? = none,
+
+  // A bit is set for each place at which the pass has left a branch for later.
+  pub readonly forks: u64 = 0,
 }
 
 pub fn Walk.new(floor: u64) -> Walk { Walk { floor } }
@@ -69,6 +75,17 @@ pub spec fn is_occupied(serials: [u64], floor: u64) -> Bool {
 pub spec fn is_progress(serials: [u64], floor: u64, next: u64) -> Bool {
   is_occupied(serials, next)
     and (branch_end(floor) < next or any serial in serials { floor <= serial < next })
+}
+
+// Whether the answers at this place show that a branch which was left for later is empty.
+// `earlier_forks` are the forks of the pass that set the floor.
+pub fn Walk.misses_branch(self, earlier_forks: u64, place: Place, branches: Branches) -> Bool {
+  // No earlier pass has been above the floor.
+  if @path > @floor { return false }
+
+  is_floor_under_zero = @path < @floor < (@path | (u64(1) << place))
+  (is_floor_under_zero and not branches.zero)
+    or (has_bit(earlier_forks, place) and not branches.one)
 }
 
 // Returns the bit to send at this place, or none if the branch is dead. Places go from 63 to 0.
@@ -120,7 +137,11 @@ pub fn Walk.choose(edit self, place: Place, branches: Branches) -> Bool? {
 
   // All of the 0 branch lies below the start of the 1 branch.
   if branches.zero and @floor < one_branch {
-    if branches.one { @next_floor = one_branch }
+    if branches.one {
+      @next_floor = one_branch
+      @forks |= u64(1) << place
+    }
+
     return false
   }
 

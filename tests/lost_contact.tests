@@ -2,7 +2,7 @@
 
 import probefinder { ProbeId, Serial, Wire, find_probes }
 import probefinder/simulator { Silo }
-import ./helpers { Spot, ids_in, ids_up_to, probe, silo_of, survey_of }
+import ./helpers { Spot, ids_up_to, probe, silo_of, survey_of }
 
 const ticks_per_pass = 203
 
@@ -53,4 +53,44 @@ test "a probe can leave unnoticed, before anything has shown it or once it has b
     Wire.schedule(203, :unplug(Serial(leaving).bits))
     expect find_probes() == survey_of(found)
   }
+}
+
+test "an empty branch raises the warning, even if its pass finds a probe elsewhere" {
+  with Wire = silo_of([0, 1, 2]) {
+    Wire.schedule(203, :unplug(Serial(0).bits))
+    Wire.schedule(203, :unplug(Serial(1).bits))
+    expect find_probes() == survey_of([0, 2], lost_contact: true)
+    expect (Wire.resets, Wire.slots) == (2, 404)
+  }
+}
+
+test "a branch that empties before its turn comes raises the warning" {
+  last: ProbeId = each(4, Spot.h.id)
+  with Wire = silo_of([0, 1, 2, last]) {
+    Wire.schedule(each(203, 406), :unplug(Serial(last).bits))
+    expect find_probes() == survey_of([0, 1, 2], lost_contact: true)
+    expect (Wire.resets, Wire.slots) == (3, 606)
+  }
+}
+
+test "an empty branch raises the warning, even if its pass is then spoiled" {
+  with Wire = silo_of([0, 1, Spot.h.id]) {
+    // The probe misses the second pass, and is back when that's run again.
+    Wire.schedule(203, :unplug(Serial(Spot.h.id).bits))
+    Wire.schedule(204, :plug(probe(Spot.h.id)))
+    Wire.schedule(404, :short(1))
+    expect find_probes() == survey_of([0, 1, Spot.h.id], lost_contact: true)
+    expect Wire.resets == 4
+  }
+}
+
+test "the false forks of a spoiled pass raise no warning" with Wire = silo_of([0, 1, 2]) {
+  // The short lasts through the first slot of the sign-off.
+  Wire.schedule(each(0, 203, 406) + 9, :short(193))
+  expect find_probes() == survey_of([0, 1, 2])
+}
+
+test "a short that looks like a fork raises the warning" with Wire = silo_of([0]) {
+  Wire.schedule(10, :short(1))
+  expect find_probes() == survey_of([0], lost_contact: true)
 }
