@@ -1,0 +1,121 @@
+// Compares the driver's warning and its limits with a slow and plain reading of the rules, which
+// sees only the wire, and keeps a list of the branches that were left for later.
+
+import probefinder { Presence, SearchError, Wire, find_probes }
+import random
+import probefinder/simulator { Silo }
+import ./helpers { Mishap, Spot, probe, silo_of }
+
+// A reset, and for each slot after it, the level that was sent and the level that the wire had.
+data Round { presence: Presence, sent: List<Bool> = [], levels: List<Bool> = [] }
+
+type Tap { silo: Silo, rounds: List<Round> = [] }
+
+Tap is Wire {
+  fn reset(edit self) -> Presence {
+    presence = with Wire = edit @silo { Wire.reset() }
+    @rounds.push(Round { presence })
+    presence
+  }
+
+  fn slot(edit self, sent: Bool) -> Bool {
+    level = with Wire = edit @silo { Wire.slot(sent) }
+    edit round = @rounds[@rounds.size - 1]
+    round.sent.push(sent)
+    round.levels.push(level)
+    level
+  }
+}
+
+// The driver's own slots are the command, each choice, and the high slot of the sign-off.
+fn Round.is_spoiled(self) -> Bool {
+  for at, level in @levels {
+    if level != @sent[at] and (at < 8 or at == 200 or (at < 200 and at % 3 == 1)) { return true }
+  }
+
+  false
+}
+
+fn leads_to(start: [Bool], path: [Bool]) -> Bool { path.first_items(start.size) == start }
+
+fn has_lost_contact(rounds: [Round]) -> Bool {
+  // A branch is the bits that lead to it.
+  var waiting = List<List<Bool>>()
+  for count, round in rounds {
+    if round.presence == :silent {
+      return rounds[..count].any(other => other.presence == :present)
+    }
+
+    if round.presence == :shorted { continue }
+
+    var path = List<Bool>(), left = List<List<Bool>>()
+    for at in 8..min(round.levels.size, 200) by 3 {
+      for (bit, is_empty) in [(false, round.levels[at]), (true, round.levels[at + 1])] {
+        if is_empty and waiting.any(branch => leads_to(path + [bit], branch)) { return true }
+      }
+
+      choice = round.sent.get(at + 2) else break
+      if not choice and not round.levels[at + 1] { left.push(path + [true]) }
+      path.push(choice)
+    }
+
+    if round.is_spoiled() { continue }
+    if round.levels.size < 202 or round.levels[201] { return true }
+    waiting = waiting.filter(branch => not leads_to(branch, path)) + left
+  }
+
+  false
+}
+
+// Returns the error for the limit on setbacks, and expects the search to have stopped at it.
+fn setback_error(rounds: [Round], max_retries: Size) -> SearchError? {
+  var in_a_row = 0
+  for at, round in rounds {
+    in_a_row = if round.presence == :shorted or round.is_spoiled() { in_a_row + 1 } else { 0 }
+    if in_a_row > max_retries {
+      expect at == rounds.size - 1
+      return if round.presence == :shorted { :shorted } else { :noisy }
+    }
+  }
+
+  none
+}
+
+fn expect_plain_rules(silo: Silo, max_passes: Size, max_retries: Size) {
+  with Wire = Tap { silo } {
+    survey = find_probes(max_passes, max_retries) catch error {
+      passes = Wire.rounds.count(round => round.presence == :present)
+      expect error == (setback_error(Wire.rounds, max_retries) else :too_many_passes(max_passes))
+      expect if error is :too_many_passes(_) { passes == max_passes } else { passes <= max_passes }
+      return
+    }
+
+    expect setback_error(Wire.rounds, max_retries) is none
+    expect survey.lost_contact == has_lost_contact(Wire.rounds)
+  }
+}
+
+test "any mix of mishaps follows the plain rules" (mishaps: List<Mishap>, max_retries: u8) {
+  var silo = silo_of(Spot.all.map(spot => spot.id))
+  for mishap in mishaps { silo.schedule(mishap.tick, mishap.event()) }
+  expect_plain_rules(silo, 100, max_retries)
+}
+
+// Mishaps at arbitrary ticks nearly always raise the warning, so these are few, and often fall
+// between passes.
+test "a few dropouts and glitches follow the plain rules" (seed: u64) {
+  var rng = random.new(seed)
+  for _ in 0..10 {
+    ids = Spot.all.filter(_ => rng.chance(0.6)).map(spot => spot.id)
+    var silo = silo_of(ids)
+    for id in ids {
+      if rng.chance(0.8) { continue }
+      tick = 203 * rng.below(ids.size) + if rng.chance(0.5) { 0 } else { rng.below(203) }
+      silo.schedule(tick, :unplug(probe(id).serial))
+      if rng.chance(0.5) { silo.schedule(tick + rng.below(400), :plug(probe(id))) }
+    }
+
+    for _ in 0..rng.below(3) { silo.schedule(rng.below(600), :short(1 + rng.below(4))) }
+    expect_plain_rules(silo, rng.below(16), rng.below(4))
+  }
+}
