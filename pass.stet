@@ -4,7 +4,7 @@ import ./link { Disturbed, Exchange }
 import ./probefinder { Wire }
 import ./protocol { command_size, search_command, serial_size }
 import ./transcript {
-  Slot, has_only, is_connected, is_heard, is_listening, is_whole_pass, wire_slots,
+  Slot, has_only, is_connected, is_heard, is_listening, is_spoiled, is_whole_pass, wire_slots,
 }
 import ./walk { Branches, Walk, is_progress }
 
@@ -47,6 +47,13 @@ pub fn run(floor: u64, forks: u64) -> Pass {
     Wire.slot(true) returned true and Wire.slot(true) returned false
   }
 
+  // A pass is spoiled just when the wire changed one of the driver's bits, which no probe does.
+  claim result.is_spoiled == is_spoiled(result.slots)
+  claim if result.is_spoiled { result.bits is none }
+  claim every serials: List<u64> {
+    if has_only(serials, result.slots) { not result.is_spoiled }
+  }
+
   // It gives a serial number just when it has heard one to the end.
   claim if result.bits is some(bits) { is_whole_pass(bits, result.slots) }
   claim every serial: u64 {
@@ -84,6 +91,7 @@ pub fn run(floor: u64, forks: u64) -> Pass {
     var walk = Walk(floor)
     for place in reverse 0..serial_size {
       invariant exchange.slots == wire_slots() and exchange.slots.size == 200 - 3 * place
+      invariant not is_spoiled(exchange.slots)
       invariant walk.floor == floor and walk.is_in_order(place)
       invariant every serial: u64 {
         is_listening(serial, exchange.slots) == walk.leads_to(serial, place)
@@ -158,6 +166,7 @@ fn confirm(edit exchange: Exchange, path: u64) -> u64? fails Disturbed {
   proved require exchange.slots.size == 200
 
   claim exchange.slots == old exchange.slots + wire_slots() and exchange.slots.size <= 202
+  claim is_spoiled(exchange.slots) == (fails or is_spoiled(old exchange.slots))
   claim if succeeds and result is some(bits) {
     bits == path and Wire.slot(true) returned true and Wire.slot(true) returned false
   }

@@ -67,20 +67,26 @@ pub SearchError is Shown {
 pub fn find_probes(max_passes: Size = 100_000, max_retries: Size = 1000) -> Survey fails SearchError
     uses Wire {
   claim terminates
-  claim Wire.reset.calls.size <= max_passes
-  claim (fails :shorted) == (Wire.reset returned :shorted)
-  claim if fails :too_many_passes(_) { Wire.reset.calls.size == max_passes }
+  claim Wire.reset.calls.size - shorted_resets() <= max_passes
+  claim Wire.reset.calls.size <= max_passes * (max_retries + 1)
+  claim if fails :too_many_passes(_) { pass.run.calls.size == max_passes }
+
+  // It puts up with max_retries setbacks in a row, and stops at the next, which names the error.
+  claim before Wire.reset() { setbacks_in_a_row() <= max_retries }
+  claim (fails :shorted or fails :noisy) == (setbacks_in_a_row() > max_retries)
+  claim (fails :shorted) == (last Wire.reset returned :shorted)
 
   // Every slot belongs to a pass, and each pass directly follows a reset of its own.
   claim never uses Wire.slot except [pass.run]
   claim before pass.run(_) {
-    last Wire.reset returned :present and Wire.reset.calls.size == pass.run.calls.size + 1
+    last Wire.reset returned :present
+      and Wire.reset.calls.size - shorted_resets() == pass.run.calls.size + 1
   }
 
   // A wire that nothing pulls low has no probes, and nor has one that stays low.
   claim if succeeds
       and (Wire.slot(true) never returned false or Wire.slot(true) never returned true) {
-    result == Survey {}
+    result.probes.is_empty() and result.refused.is_empty()
   }
 
   // Every probe that stays connected is reported, whatever else happens on the wire.
@@ -117,7 +123,8 @@ pub fn find_probes(max_passes: Size = 100_000, max_retries: Size = 1000) -> Surv
   // takes at most one pass for each. An empty wire takes one too.
   claim every serials: List<u64> {
     if pass.saw_only(serials) {
-      Wire.reset.calls.size <= max(serials.size, 1)
+      Wire.reset.calls.size - shorted_resets() <= max(serials.size, 1)
+        and not fails :noisy
         and (if fails :too_many_passes(_) { max_passes < max(serials.size, 1) } else { true })
     }
   }
@@ -136,21 +143,34 @@ pub fn find_probes(max_passes: Size = 100_000, max_retries: Size = 1000) -> Surv
         and serials.size > 0
         and pass.saw_only(serials)
         and every serial in serials { pass.stayed_connected(serial) } {
-      Wire.reset.calls.size == result.probes.size + result.refused.size
+      Wire.reset.calls.size - shorted_resets() == result.probes.size + result.refused.size
     }
   }
 
-  var survey = Survey {}, floor: u64 = 0, forks: u64 = 0, retries_left = max_retries
+  var survey = Survey {}, floor: u64 = 0, forks: u64 = 0, passes = 0, retries_left = max_retries
   proof walk.first_branch_is_the_whole_tree()
-  for passes in 0..max_passes {
-    invariant Wire.reset.calls.size == passes
+  while passes < max_passes {
+    decreases (max_passes - passes, retries_left)
+    invariant 0 <= passes <= max_passes and has_run(passes)
+    invariant 0 <= retries_left <= max_retries and setbacks_in_a_row() == max_retries - retries_left
+    invariant Wire.reset.calls.size
+      <= passes * (max_retries + 1)
+        + if passes < max_passes { max_retries - retries_left } else { 0 }
+    invariant if passes == max_passes { not last Wire.reset returned :shorted }
     invariant survey.is_done_below(floor)
     invariant survey.has_wasted_no_pass(floor, passes)
 
-    if not wake_probes(edit retries_left) {
-      // Silence at the start is an empty wire.
-      if passes > 0 { survey.lost_contact = true }
-      return survey
+    match Wire.reset() {
+      :present => passes += 1
+      :silent => {
+        // Silence at the start is an empty wire.
+        if passes > 0 { survey.lost_contact = true }
+        return survey
+      }
+      :shorted => {
+        retries_left = Size.of(retries_left - 1) else fail SearchError.shorted
+        continue
+      }
     }
 
     outcome = pass.run(floor, forks)
@@ -170,15 +190,14 @@ pub fn find_probes(max_passes: Size = 100_000, max_retries: Size = 1000) -> Surv
   fail SearchError.too_many_passes(max_passes)
 }
 
-// Resets the wire until it isn't shorted, and returns whether any probe answered.
-fn wake_probes(edit retries_left: Size) -> Bool fails SearchError {
-  loop {
-    match Wire.reset() {
-      :present => return true
-      :silent => return false
-      :shorted => retries_left = Size.of(retries_left - 1) else fail SearchError.shorted
-    }
-  }
+spec fn shorted_resets() -> Int { Wire.reset.calls.count(call => call.result == :shorted) }
+
+// How many shorted resets and spoiled passes there have been since any other pass.
+spec fn setbacks_in_a_row() -> Int {
+  transcript.last_setbacks(
+    Wire.reset.calls.map(call => call.result),
+    pass.run.calls.map(call => call.result is some(outcome) and outcome.is_spoiled),
+  )
 }
 
 spec fn is_rising(serials: [u64]) -> Bool {

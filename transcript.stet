@@ -5,7 +5,7 @@
 
 part proofs/transcript
 
-import ./probefinder { Wire }
+import ./probefinder { Presence, Wire }
 
 // The level that the driver sent in one slot, and the level that the wire had. True is high.
 pub data Slot { sent: Bool, level: Bool }
@@ -137,4 +137,28 @@ pub spec fn has_only(serials: [u64], slots: [Slot]) -> Bool {
 
 spec fn is_explained(serials: [u64], earlier: [Slot], slot: Slot) -> Bool {
   slot.level == slot.sent or (slot.sent and any serial in serials { pulls_low(serial, earlier) })
+}
+
+// Whether the wire changed a level that no probe has a say in: a bit that the probes expect from
+// the driver, or the high slot of the sign-off.
+pub spec fn is_spoiled(slots: [Slot]) -> Bool {
+  opaque
+  any at, slot in slots { is_drivers_slot(at) and slot.level != slot.sent }
+}
+
+spec fn is_drivers_slot(at: Int) -> Bool { search_role(0, at) is :expects(_) or at == 200 }
+
+// How many setbacks in a row a search ends with, given what each of its resets met, and whether
+// each of its passes was spoiled.
+pub spec fn last_setbacks(resets: [Presence?], spoiled: [Bool]) -> Int {
+  if resets.is_empty() { return 0 }
+
+  latest = resets[resets.size - 1]
+  earlier = resets[..resets.size - 1]
+  if latest == :shorted { return 1 + last_setbacks(earlier, spoiled) }
+  if latest == :present and spoiled.last() == true {
+    return 1 + last_setbacks(earlier, spoiled[..spoiled.size - 1])
+  }
+
+  0
 }

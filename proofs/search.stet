@@ -2,6 +2,14 @@
 
 part of probefinder
 
+// Each reset so far was shorted, or else began one of these passes.
+spec fn has_run(passes: Int) -> Bool {
+  pass.run.calls.size == passes
+    and Wire.reset.calls.size - shorted_resets() == passes
+    and Wire.reset never returned :silent
+    and (passes > 0) == (Wire.reset returned :present)
+}
+
 // The survey has just what was heard, in order, and that includes each steady probe below the
 // floor.
 spec fn Survey.is_done_below(self, floor: u64) -> Bool {

@@ -39,6 +39,12 @@ proof fn has_only_after_slot(serials: [u64], slots: [Slot], slot: Slot) {
     == (has_only(serials, slots) and is_explained(serials, slots, slot))
 }
 
+proof fn spoiled_after_slot(slots: [Slot], slot: Slot) {
+  about is_spoiled(slots + [slot])
+  claim is_spoiled(slots + [slot])
+    == (is_spoiled(slots) or (is_drivers_slot(slots.size) and slot.level != slot.sent))
+}
+
 pub proof fn after_command(slots: [Slot]) {
   require slots.size == 8
   require every at, slot in slots {
@@ -46,4 +52,5 @@ pub proof fn after_command(slots: [Slot]) {
   }
 
   claim every serial: u64 { is_listening(serial, slots) and is_heard(serial, slots) }
+  claim not is_spoiled(slots)
 }
