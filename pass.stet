@@ -4,7 +4,8 @@ import ./link { Disturbed, Exchange }
 import ./probefinder { Wire }
 import ./protocol { command_size, search_command, serial_size }
 import ./transcript {
-  Slot, has_only, is_connected, is_heard, is_listening, is_spoiled, is_whole_pass, wire_slots,
+  Slot, has_only, is_connected, is_connected_until_outage, is_heard, is_listening, is_spoiled,
+  is_whole_pass, wire_slots,
 }
 import ./walk { Branches, Walk, is_progress }
 
@@ -29,6 +30,11 @@ pub spec fn stayed_connected(serial: u64) -> Bool {
   every run(_) returned pass { is_connected(serial, pass.slots) }
 }
 
+// The same, except that the whole cable may have dropped out during any of them.
+pub spec fn stayed_until_outage(serial: u64) -> Bool {
+  every run(_) returned pass { is_connected_until_outage(serial, pass.slots) }
+}
+
 // Whether some pass so far has heard this serial number to the end.
 pub spec fn was_heard(serial: u64) -> Bool {
   any run(_) returned pass { is_whole_pass(serial, pass.slots) }
@@ -37,6 +43,11 @@ pub spec fn was_heard(serial: u64) -> Bool {
 // Whether nothing but these probes has touched the wire in any pass so far.
 pub spec fn saw_only(serials: [u64]) -> Bool {
   every run(_) returned pass { has_only(serials, pass.slots) }
+}
+
+// In how many passes so far something other than these probes has touched the wire.
+pub spec fn disturbed_passes(serials: [u64]) -> Int {
+  run.calls.count(call => call.result is some(pass) and not has_only(serials, pass.slots))
 }
 
 // Looks for the lowest serial number that isn't below the floor. The wire has just been reset.
@@ -69,6 +80,15 @@ pub fn run(floor: u64, forks: u64) -> Pass {
   claim every serial: u64 {
     if floor <= serial and is_connected(serial, result.slots) {
       result.bits == serial or (result.next_floor is some(next) and next <= serial)
+    }
+  }
+
+  // A pass that hears no serial number warns, unless it's to be run again. One that hears the
+  // sign-off met no outage.
+  claim result.bits is not none or result.is_spoiled or result.lost_contact
+  claim every serial: u64 {
+    if result.bits is not none and is_connected_until_outage(serial, result.slots) {
+      is_connected(serial, result.slots)
     }
   }
 
@@ -180,6 +200,12 @@ fn confirm(edit exchange: Exchange, path: u64) -> u64? fails Disturbed {
     if succeeds and is_connected(serial, exchange.slots) {
       is_connected(serial, old exchange.slots)
         and (result is not none or not is_listening(serial, old exchange.slots))
+    }
+  }
+
+  claim every serial: u64 {
+    if succeeds and result is not none and is_connected_until_outage(serial, exchange.slots) {
+      is_connected(serial, exchange.slots)
     }
   }
 

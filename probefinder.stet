@@ -76,6 +76,14 @@ pub fn find_probes(max_passes: Size = 100_000, max_retries: Size = 1000) -> Surv
   claim (fails :shorted or fails :noisy) == (setbacks_in_a_row() > max_retries)
   claim (fails :shorted) == (last Wire.reset returned :shorted)
 
+  // So it takes more than max_retries ticks of shorts to fail it that way, since each setback is a
+  // shorted reset, or a pass with a slot that the probes don't account for.
+  claim every serials: List<u64> {
+    if fails :shorted or fails :noisy {
+      shorted_resets() + pass.disturbed_passes(serials) > max_retries
+    }
+  }
+
   // Every slot belongs to a pass, and each pass directly follows a reset of its own.
   claim never uses Wire.slot except [pass.run]
   claim before pass.run(_) {
@@ -100,6 +108,13 @@ pub fn find_probes(max_passes: Size = 100_000, max_retries: Size = 1000) -> Surv
   claim every bits: u64 {
     if succeeds and Wire.reset never returned :silent and pass.stayed_connected(bits) {
       result.refused.has(bits) or Serial.from_bits(bits) is not none
+    }
+  }
+
+  // If the whole cable drops out once a reset has been answered, it reports every probe or warns.
+  claim every bits: u64 {
+    if succeeds and pass.stayed_until_outage(bits) {
+      Wire.reset never returned :present or result.lost_contact or pass.was_heard(bits)
     }
   }
 
@@ -157,6 +172,10 @@ pub fn find_probes(max_passes: Size = 100_000, max_retries: Size = 1000) -> Surv
       <= passes * (max_retries + 1)
         + if passes < max_passes { max_retries - retries_left } else { 0 }
     invariant if passes == max_passes { not last Wire.reset returned :shorted }
+    invariant every serials: List<u64> {
+      max_retries - retries_left <= shorted_resets() + pass.disturbed_passes(serials)
+    }
+
     invariant survey.is_done_below(floor)
     invariant survey.has_wasted_no_pass(floor, passes)
 

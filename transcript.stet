@@ -112,6 +112,13 @@ pub spec fn is_connected(serial: u64, slots: [Slot]) -> Bool {
   }
 }
 
+// Whether the probe was connected, unless the whole cable dropped out: once the wire has missed one
+// of its pulls, nothing but the driver pulls it low for the rest of the pass.
+pub spec fn is_connected_until_outage(serial: u64, slots: [Slot]) -> Bool {
+  opaque
+  every at, slot in slots { slot.level == slot.sent or is_connected(serial, slots[..at]) }
+}
+
 // Whether the driver has played its part for this probe so far, and has heard each 0 that the probe
 // sends. Other probes may pull the wire low where this one sends a 1.
 pub spec fn is_heard(serial: u64, slots: [Slot]) -> Bool {

@@ -90,3 +90,25 @@ fn recorded_search(mishaps: [Mishap]) -> List<List<Slot>> {
 test "a simulated search meets the claims' conditions" (mishaps: List<Mishap>) {
   expect not recorded_search(mishaps).is_empty()
 }
+
+// The whole cable is out for one tick.
+fn recorded_outage(tick: u8) -> List<List<Slot>> {
+  tested claim every slots in result { is_connected_until_outage(probe(1).serial, slots) }
+
+  var recorder = Recorder { silo: silo_of([0, 1]) }
+  for unplugged in [probe(0), probe(1)] {
+    recorder.silo.schedule(tick, :unplug(unplugged.serial))
+    recorder.silo.schedule(Int(tick) + 1, :plug(unplugged))
+  }
+
+  with Wire = edit recorder {
+    _ = find_probes() catch _ {}
+  }
+
+  recorder.exchanges
+}
+
+test "a simulated cable that drops out is an outage" {
+  set_max_claim_steps(100_000_000)
+  expect not recorded_outage(each(1, 9, 10, 11, 152, 202, 203, 220)).is_empty()
+}

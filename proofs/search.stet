@@ -25,7 +25,11 @@ spec fn Survey.is_done_below(self, floor: u64) -> Bool {
     if bits < floor and pass.stayed_connected(bits) { pass.was_heard(bits) }
   }
 
-  is_in_order and is_below_floor and has_what_was_heard and missed_none
+  warned_of_outage = @lost_contact or every bits: u64 {
+    if bits < floor and pass.stayed_until_outage(bits) { pass.was_heard(bits) }
+  }
+
+  is_in_order and is_below_floor and has_what_was_heard and missed_none and warned_of_outage
 }
 
 // With only probes on the wire, each pass has put one more of them below the floor, and the next

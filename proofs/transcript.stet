@@ -27,6 +27,13 @@ proof fn connected_after_slot(serial: u64, slots: [Slot], slot: Slot) {
     == (is_connected(serial, slots) and not (pulls_low(serial, slots) and slot.level))
 }
 
+proof fn outage_after_slot(serial: u64, slots: [Slot], slot: Slot) {
+  about is_connected_until_outage(serial, slots + [slot])
+  claim is_connected_until_outage(serial, slots + [slot])
+    == (is_connected_until_outage(serial, slots)
+      and (slot.level == slot.sent or is_connected(serial, slots)))
+}
+
 proof fn heard_after_slot(serial: u64, slots: [Slot], slot: Slot) {
   about is_heard(serial, slots + [slot])
   claim is_heard(serial, slots + [slot])
