@@ -4,10 +4,13 @@ import ./link { Disturbed, Exchange }
 import ./probefinder { Wire }
 import ./protocol { command_size, search_command, serial_size }
 import ./transcript {
-  Slot, has_only, is_connected, is_connected_until_outage, is_heard, is_listening, is_spoiled,
-  is_whole_pass, wire_slots,
+  Slot, has_only, is_connected, is_connected_until_outage, is_healthy_pass, is_heard, is_listening,
+  is_spoiled, is_whole_pass, wire_slots,
 }
-import ./walk { Branches, Walk, is_progress }
+import ./walk {
+  Branches, Walk, are_real_forks, branch_end, first_branch_is_the_whole_tree,
+  forks_lead_to_next_floor, forks_stay_real, is_all_there, is_progress,
+}
 
 pub data Pass {
   // The serial number that the pass reached, not yet checked. This is none for a dead branch.
@@ -99,7 +102,14 @@ pub fn run(floor: u64, forks: u64) -> Pass {
 
   claim every serials: List<u64> {
     if has_only(serials, result.slots) and result.next_floor is some(next) {
-      is_progress(serials, floor, next)
+      is_progress(serials, floor, next) and are_real_forks(serials, next, result.forks)
+    }
+  }
+
+  // If they're all still connected, it doesn't warn.
+  claim every serials: List<u64> {
+    if is_healthy_pass(serials, result.slots) and is_all_there(serials, floor, forks) {
+      not result.lost_contact
     }
   }
 
@@ -109,6 +119,7 @@ pub fn run(floor: u64, forks: u64) -> Pass {
     proof transcript.after_command(exchange.slots)
 
     var walk = Walk(floor)
+    proof first_branch_is_the_whole_tree()
     for place in reverse 0..serial_size {
       invariant exchange.slots == wire_slots() and exchange.slots.size == 200 - 3 * place
       invariant not is_spoiled(exchange.slots)
@@ -133,6 +144,21 @@ pub fn run(floor: u64, forks: u64) -> Pass {
         }
       }
 
+      invariant walk.has_forks_behind(place)
+      invariant every serials: List<u64> {
+        if has_only(serials, exchange.slots) { are_real_forks(serials, walk.path, walk.forks) }
+      }
+
+      invariant every serials: List<u64> {
+        if is_healthy_pass(serials, exchange.slots) and is_all_there(serials, floor, forks) {
+          not missed_branch and any serial in serials {
+            floor <= serial <= branch_end(floor) and walk.leads_to(serial, place)
+          }
+        }
+      }
+
+      spec before = walk
+      proof forks_lead_to_next_floor(walk, place + 1)
       branches = read_branches(edit exchange)
       if walk.misses_branch(forks, place, branches) { missed_branch = true }
       bit = walk.choose(place, branches) else return Pass {
@@ -143,9 +169,11 @@ pub fn run(floor: u64, forks: u64) -> Pass {
         slots: exchange.slots,
       }
 
+      proof forks_stay_real(before, walk, place)
       exchange.send_bit(bit)
     }
 
+    proof forks_lead_to_next_floor(walk, 0)
     prove is_heard(walk.path, exchange.slots)
     bits = confirm(edit exchange, walk.path)
     Pass {

@@ -12,7 +12,7 @@ import ./protocol { command_size, read_command, reading_size, serial_size }
 import ./reading
 import ./serial
 import ./transcript { has_one_short, is_healthy_reading, is_whole_reading, wire_slots }
-import ./walk { is_occupied }
+import ./walk { are_real_forks, is_occupied }
 
 pub type Serial = serial.Serial
 pub type ProbeId = serial.ProbeId
@@ -118,6 +118,11 @@ pub fn find_probes(max_passes: Size = 100_000, max_retries: Size = 1000) -> Surv
     }
   }
 
+  // Silence after an answered reset is warned of, and an empty wire isn't.
+  claim if succeeds and Wire.reset returned :silent {
+    result.lost_contact == (pass.run.calls.size > 0)
+  }
+
   // The result has just the serial numbers that were heard to the end.
   claim every probe: Serial {
     if succeeds { result.probes.has(probe) == pass.was_heard(probe.bits) }
@@ -151,7 +156,7 @@ pub fn find_probes(max_passes: Size = 100_000, max_retries: Size = 1000) -> Surv
     }
   }
 
-  // If they all stay connected too, each pass finds one.
+  // If they all stay connected too, each pass finds one, and there's no warning.
   claim every serials: List<u64> {
     if succeeds
         and Wire.reset never returned :silent
@@ -159,6 +164,7 @@ pub fn find_probes(max_passes: Size = 100_000, max_retries: Size = 1000) -> Surv
         and pass.saw_only(serials)
         and every serial in serials { pass.stayed_connected(serial) } {
       Wire.reset.calls.size - shorted_resets() == result.probes.size + result.refused.size
+        and not result.lost_contact
     }
   }
 
@@ -177,7 +183,7 @@ pub fn find_probes(max_passes: Size = 100_000, max_retries: Size = 1000) -> Surv
     }
 
     invariant survey.is_done_below(floor)
-    invariant survey.has_wasted_no_pass(floor, passes)
+    invariant survey.has_wasted_no_pass(floor, forks, passes)
 
     match Wire.reset() {
       :present => passes += 1

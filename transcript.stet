@@ -142,6 +142,11 @@ pub spec fn has_only(serials: [u64], slots: [Slot]) -> Bool {
   every at, slot in slots { is_explained(serials, slots[..at], slot) }
 }
 
+// Whether these probes all stayed connected, and nothing else touched the wire.
+pub spec fn is_healthy_pass(serials: [u64], slots: [Slot]) -> Bool {
+  has_only(serials, slots) and every serial in serials { is_connected(serial, slots) }
+}
+
 spec fn is_explained(serials: [u64], earlier: [Slot], slot: Slot) -> Bool {
   slot.level == slot.sent or (slot.sent and any serial in serials { pulls_low(serial, earlier) })
 }

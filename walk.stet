@@ -77,9 +77,52 @@ pub spec fn is_progress(serials: [u64], floor: u64, next: u64) -> Bool {
     and (branch_end(floor) < next or any serial in serials { floor <= serial < next })
 }
 
+// Whether these bits are in the 1 branch of the fork at this place on the way to `goal`.
+pub spec fn is_past_fork(bits: u64, goal: u64, place: Place) -> Bool {
+  ((bits ^ goal) & ~low_bits(place + 1)) == 0 and has_bit(bits, place)
+}
+
+// Whether each of these forks on the way to `goal` has one of the serial numbers in its 1 branch.
+pub spec fn are_real_forks(serials: [u64], goal: u64, forks: u64) -> Bool {
+  opaque
+  every place in 0..64 {
+    if has_bit(forks, place) {
+      any serial in serials { is_past_fork(serial, goal, place) }
+    }
+  }
+}
+
+// Whether the pass has a probe to go to, and every branch that it expects has one too.
+pub spec fn is_all_there(serials: [u64], floor: u64, forks: u64) -> Bool {
+  is_occupied(serials, floor) and are_real_forks(serials, floor, forks)
+}
+
+// Whether the forks are all at places that have been decided, and on the way to the next floor.
+pub spec fn Walk.has_forks_behind(self, undecided: Int) -> Bool {
+  (@forks & low_bits(undecided)) == 0
+    and if @next_floor is some(next) {
+      ((next ^ @path) & ~(@forks ^ (@forks -% 1))) == 0
+    } else {
+      @forks == 0
+    }
+}
+
 // Whether the answers at this place show that a branch which was left for later is empty.
 // `earlier_forks` are the forks of the pass that set the floor.
 pub fn Walk.misses_branch(self, earlier_forks: u64, place: Place, branches: Branches) -> Bool {
+  proved require @is_in_order(place + 1)
+
+  // It's false so long as those branches have probes, and they answer.
+  claim every serials: List<u64> {
+    if result and is_all_there(serials, @floor, earlier_forks) {
+      any serial in serials {
+        @leads_to(serial, place + 1) and not branches.include(serial, place)
+      }
+    }
+  }
+
+  proof floor_is_ahead(self, place)
+
   // No earlier pass has been above the floor.
   if @path > @floor { return false }
 
@@ -129,6 +172,29 @@ pub fn Walk.choose(edit self, place: Place, branches: Branches) -> Bool? {
           bits < next and (@floor <= bits or branch_end(@floor) < next)
         }
       }
+    }
+  }
+
+  // It notes just those forks.
+  claim if result is some(bit) {
+    @path == (old @path | (u64(bit) << place))
+      and @forks == (old @forks | (u64(branches.one and not bit) << place))
+  }
+
+  claim if result is not none and (old self).has_forks_behind(place + 1) {
+    @has_forks_behind(place)
+  }
+
+  // While a probe in the floor's own branch answers, the path stays in that branch.
+  claim every bits: u64 {
+    if @floor <= bits <= branch_end(@floor)
+        and @leads_to(bits, place + 1)
+        and branches.include(bits, place) {
+      result is not none
+        and (@leads_to(bits, place)
+          or (result == false and branches.zero and every other: u64 {
+            if @leads_to(other, place) { @floor <= other < bits }
+          }))
     }
   }
 

@@ -34,15 +34,16 @@ spec fn Survey.is_done_below(self, floor: u64) -> Bool {
 
 // With only probes on the wire, each pass has put one more of them below the floor, and the next
 // pass has one to go to.
-spec fn Survey.has_wasted_no_pass(self, floor: u64, passes: Int) -> Bool {
+spec fn Survey.has_wasted_no_pass(self, floor: u64, forks: u64, passes: Int) -> Bool {
   every serials: List<u64> {
     if pass.saw_only(serials) {
       passes <= serials.count(serial => serial < floor)
         and (is_occupied(serials, floor) or (passes == 0 and serials.size == 0))
+        and are_real_forks(serials, floor, forks)
         and every bits: u64 {
           if pass.was_heard(bits) { serials.has(bits) }
         }
-        and (passes == @probes.size + @refused.size
+        and ((passes == @probes.size + @refused.size and not @lost_contact)
           or not every serial in serials { pass.stayed_connected(serial) })
     }
   }

@@ -23,6 +23,7 @@ proof fn fork_parts_the_branch(walk: Walk, place: Place, one_branch: u64) {
 
 pub proof fn first_branch_is_the_whole_tree() {
   claim every serials: List<u64> { is_occupied(serials, 0) == (serials.size > 0) }
+  claim every serials: List<u64> { are_real_forks(serials, 0, 0) }
 }
 
 pub proof fn each_pass_takes_a_probe(floor: u64, next: u64) {
@@ -31,6 +32,48 @@ pub proof fn each_pass_takes_a_probe(floor: u64, next: u64) {
       serials.count(serial => serial < floor)
         < serials.count(serial => serial < next)
         < serials.size
+    }
+  }
+}
+
+// Until the path rises above the floor, it's the way to the floor.
+proof fn floor_is_ahead(walk: Walk, place: Place) {
+  require walk.is_in_order(place + 1)
+
+  claim every bits: u64 {
+    if walk.path <= walk.floor and is_past_fork(bits, walk.floor, place) {
+      walk.leads_to(bits, place + 1)
+    }
+  } by bits
+
+  claim every bits: u64 {
+    if walk.path < walk.floor < (walk.path | (u64(1) << place))
+        and walk.floor <= bits <= branch_end(walk.floor) {
+      walk.leads_to(bits, place + 1) and not has_bit(bits, place)
+    }
+  } by bits
+}
+
+pub proof fn forks_stay_real(before: Walk, after: Walk, place: Place) {
+  require before.has_forks_behind(place + 1)
+  require ((after.path ^ before.path) & ~low_bits(place + 1)) == 0
+  require after.forks == before.forks or after.forks == (before.forks | (u64(1) << place))
+
+  claim every serials: List<u64> {
+    if are_real_forks(serials, before.path, before.forks)
+        and (after.forks == before.forks
+          or any serial in serials { is_past_fork(serial, before.path, place) }) {
+      are_real_forks(serials, after.path, after.forks)
+    }
+  }
+}
+
+pub proof fn forks_lead_to_next_floor(walk: Walk, undecided: Int) {
+  require walk.has_forks_behind(undecided)
+
+  claim every serials: List<u64> {
+    if are_real_forks(serials, walk.path, walk.forks) and walk.next_floor is some(next) {
+      are_real_forks(serials, next, walk.forks)
     }
   }
 }
