@@ -15,7 +15,9 @@ fn main() {
   ])
 
   with Wire = edit silo {
-    for serial in find_probes().probes {
+    survey = find_probes()
+    if survey.lost_contact { Console.print("Some probes may be missing, so search again.") }
+    for serial in survey.probes {
       temperature = read_temperature(serial) catch error {
         Console.print("{serial}: {error}")
         continue
@@ -31,12 +33,27 @@ demo/main.stet surveys a silo in which several things go wrong. Build it with `s
 
 | Name | What it does |
 |-|-|
-| `find_probes(max_passes = 100_000)` | Returns `probes`, in rising order, and `refused`, the bits of each serial number that failed its checksum. It fails with `:shorted` or `:too_many_passes`. |
+| `find_probes(max_passes = 100_000, max_retries = 1000)` | Returns `probes`, in rising order, `refused`, the bits of each serial number that failed its checksum, and the warning `lost_contact`. It fails with `:shorted`, `:noisy` or `:too_many_passes`. |
 | `read_temperature(serial)` | Returns hundredths of a degree Celsius. It fails with `:no_answer`, `:bad_checksum`, `:disturbed` or `:shorted`, and is safe to try again. |
 | `Serial(id)`, `Serial.from_bits(bits)` | Make a serial number from a 48-bit id, or check a saved one's `bits`. |
 | `Wire` | The port that the driver uses. To drive another bus, provide its `reset()` and `slot(level)`. Neither may sleep or wait for a device. |
 | `Silo(probes)` | A simulated `Wire`. It counts bus time in `resets` and `slots`, each of which is one tick. |
 | `silo.schedule(after, event)` | After that many ticks, does `:unplug(bits)`, `:plug(probe)` or `:short(ticks)`. |
+
+## Lost contact
+`lost_contact` tells you to search again. The search still succeeds with what it found, and the warning costs no bus time. It's true just when:
+- a reset met silence after an earlier one had been answered, or
+- a pass stopped because no probe answered on its branch, or none signed off, or
+- a branch that was left for later turned out to be empty, even if that pass found a probe elsewhere.
+
+Noise that looks like one of these raises it too, as a short that looks like a fork does.
+
+**A search with no warning can still lack a probe.** One can leave without the driver ever noticing, if nothing had yet shown that it was there, or if another still answers on its branch. And a cable that's out at the start looks like an empty wire.
+
+## Retries
+A *setback* is a shorted reset, or a pass that's spoiled because the wire changed one of the driver's bits. Either is tried again at once, and the search keeps what it has found. It puts up with `max_retries` setbacks in a row, which may be 0, and any other pass starts the count over. At the next it fails, with `:shorted` if that one was a reset, and otherwise with `:noisy`.
+
+A spoiled pass counts toward `max_passes`, and a shorted reset doesn't. If one pass exhausts both limits, the error is `:noisy`. A reading is tried just once.
 
 ## The protocol
 The wire rests high, and anyone who pulls it low wins. Every exchange begins with a reset and an 8-bit command, and every field goes highest bit first. A serial number is a 48-bit id and its CRC-16/CCITT-FALSE.
@@ -48,7 +65,7 @@ The wire rests high, and anyone who pulls it low wins. Every exchange begins wit
 
 The probe ends both with a *sign-off*, a high slot and then a low one, which neither a silent wire nor a shorted one can give. The driver also listens to each bit that it sends, and abandons the exchange if the wire differs.
 
-Between passes the driver remembers one number, the *floor*. A pass goes to the lowest serial number that isn't below the floor, and the deepest branch that it passed over is the next floor. If its branch has died, it takes the next live one that it can reach, or else stops early and leaves that to the next pass.
+The driver steers by one number, the *floor*. A pass goes to the lowest serial number that isn't below the floor, and the deepest branch that it passed over is the next floor. If its branch has died, it takes the next live one that it can reach, or else stops early and leaves that to the next pass. The driver also remembers where the last pass met forks, so that it notices when one of their branches empties.
 
 test/stress.stet finds and reads 5,000 probes in about 40 ms, and 100,000 in about a second.
 
@@ -56,11 +73,14 @@ test/stress.stet finds and reads 5,000 probes in about 40 ms, and 100,000 in abo
 The claims speak of the level that the driver sent in each slot, and the level that the wire had. transcript.stet says what a probe does in each slot, and shares no code with the driver or the simulator. Everything here holds for any `Wire` whose two operations return.
 
 **A search**
-- It ends, after at most `max_passes` resets, with at most 202 slots after each. It fails only if a reset finds the wire shorted, or all those passes were used.
+- It ends, after at most `max_passes` passes of at most 202 slots each, and at most `max_passes` × (`max_retries` + 1) resets.
+- It fails with `:shorted` or `:noisy` just when it has met more than `max_retries` setbacks in a row, and then at once. The error is `:shorted` just when the last reset was shorted. Otherwise it fails only if all its passes were used.
+- To fail it with either of those two takes more than `max_retries` ticks in which a reset is shorted, or the wire has a level that neither the driver nor a probe gave it. So one short of at most `max_retries` ticks fails no search that has passes to spare, and by the next line, it hides no connected probe.
 - If it succeeds, it reports every probe that stayed connected, whatever else happened on the wire. Staying connected means that no reset was met with silence, and the wire was low in every slot in which that probe should pull it. A probe with a damaged serial number is in `refused`, and any other is in `probes`. A probe that lost contact, however briefly, may be left out with no error.
+- If the whole cable drops out after a reset was answered, and every probe was connected until then, a search that succeeds reports them all or raises `lost_contact`. Silence at a reset raises it if an earlier one was answered, and an empty wire doesn't.
 - It reports just the serial numbers that it heard to the end: in one pass, the wire carried the command, all 64 bits and the sign-off. So it reports nothing if the wire is always high, or always low, when the driver leaves it alone.
 - It reports none twice, and both lists are in rising order.
-- If the wire differs from what the driver sent only where a probe pulls it low, then however the probes come and go, it invents no probe and takes at most one pass for each, or one on an empty wire. So it doesn't run out of passes if `max_passes` allows that many. If there are probes and they all stay connected, a search that succeeds has taken exactly one pass for each.
+- If the wire differs from what the driver sent only where a probe pulls it low, then however the probes come and go, it invents no probe and takes at most one pass for each, or one on an empty wire. So it doesn't run out of passes if `max_passes` allows that many, and it isn't `:noisy`. If there are probes and they all stay connected, a search that succeeds has taken exactly one pass for each and raised no warning, even if some resets were shorted.
 
 **A reading**
 - It gives a temperature only if, after one reset, the wire carried the command, that probe's serial number, that temperature with its checksum, and a sign-off.
@@ -75,7 +95,8 @@ The proofs stop at the port. Whatever puts a probe's exact levels on the wire is
 
 ## What's only tested
 - The simulator's probes behave as transcript.stet says, so its runs meet the conditions above. It also agrees, slot by slot, with a plain simulator in which each probe listens for itself.
-- `max_passes` is 100,000 by default, and a search finds that many probes.
+- `max_passes` is 100,000 by default, and a search finds that many probes. `max_retries` is 1,000 by default.
+- The exact rule for `lost_contact`, beyond the cases above, such as the warning for a branch that only some probes have left. It's compared with a plain version that sees only the wire.
 - One short during a search invents no probe, even if a probe drops out too. A pass in which a 0 didn't get through costs one more pass.
 - Which error a failed reading gives, such as `:no_answer` for a probe that drops out at any tick.
 - Up to three wrong bits in a serial number or a reading are caught. Like any 16-bit checksum, it passes about one in 65,536 messages that are garbled at random.

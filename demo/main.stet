@@ -24,6 +24,10 @@ fn main() {
   var silo = troubled_silo()
   survey = with Wire = edit silo { find_probes() }
   Console.print("Found {survey.probes.size} probes in {silo.resets} passes.")
+  if survey.lost_contact {
+    Console.print("The search lost contact, so some may be missing.")
+  }
+
   for bits in survey.refused {
     Console.print("Refused {bits.hex(16)}, which failed its checksum.")
   }
