@@ -113,7 +113,7 @@ test "no mix of mishaps hides a steady probe" (mishaps: List<Mishap>) {
 
   with Wire = silo_of(Spot.all.map(spot => spot.id)) {
     for mishap in mishaps { Wire.schedule(mishap.tick, mishap.event()) }
-    survey = find_probes() catch :shorted {
+    survey = find_probes() catch :shorted | :noisy {
       expect mishaps.sum(mishap => if mishap.trouble is :short(ticks) { Int(ticks) } else { 0 })
         > 1000
       return

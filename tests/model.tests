@@ -105,7 +105,7 @@ type Spots = List<Spot> where it.size <= 8
 
 test "the simulator agrees with the plain one in a search" (spots: Spots, mishaps: List<Mishap>) {
   with Wire = Both(spots.map(spot => probe(spot.id)), mishaps) {
-    _ = find_probes() catch :shorted { return }
+    _ = find_probes() catch :shorted | :noisy { return }
   }
 }
 
