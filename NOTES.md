@@ -1,7 +1,7 @@
 # Notes
 
 ## Open questions
-- **Which branches count as left for later?** A pass can go by several forks, and the next pass goes back only to the deepest. The ticket's cases show the warning just for that one. Here they all count, since each had shown that a probe was there: with ids 0, 1 and 2, and 2 unplugged at tick 203, the search warns. The price is more warnings from noise, since a short in a pass can look like a fork. With 36 probes, 28% of one-tick shorts raise the warning in all.
+None.
 
 ## Rules that must always hold
 1. Every probe that stays connected throughout a search is reported, however many others vanish.
@@ -12,12 +12,22 @@
 6. A healthy wire costs one pass per probe, and never raises `lost_contact`.
 7. If the whole cable drops out at any tick after a reset was answered, and nothing else goes wrong, the search either reports every probe or raises `lost_contact`.
 8. One short of at most `max_retries` ticks never fails a search that has passes to spare, and never hides a connected probe.
+9. Every round ends, and reports each probe on the roster exactly once.
+10. Only forgetting takes a probe off the roster.
+11. An old temperature is never given as this round's.
+12. On a healthy wire with the whole roster connected, a round costs one reading per probe, plus just the search's own cost if it searches.
+13. With at least two tries, one short of at most `max_retries` ticks costs no connected probe on the roster its temperature, unless it was already lost.
 
 ## Other rules
 - A shorted reset doesn't count as answered, so silence after only those is an empty wire.
 - The wire can spoil a pass by changing a bit that the driver sent either way. A reading fails with `:disturbed` instead.
+- Every fork that a pass went by counts as left for later, and not just the deepest. So with ids 0, 1 and 2, and 2 unplugged at tick 203, the search warns.
 - The forks that a spoiled pass saw are forgotten, since they may be noise. A branch that it had found empty still raises `lost_contact`.
 - A probe that is plugged in, or back in, during a search may be reported or not.
 - A probe that was found and then dropped out stays in the search's result.
 - A probe with a damaged serial number costs a pass like any other, and can't be read.
 - Two probes with the same serial number are reported as one, and their readings collide, which nearly always fails the checksum unless they agree.
+- Each round's readings start their count of shorted resets at 0, even if the round before gave up on a short.
+- A search that failed, or that the caller asked for, starts the interval over like any other.
+- Forgetting a probe doesn't move the next search, unless it leaves the roster empty.
+- A roster that starts from saved serial numbers knows nothing else of them, so none is lost or has a latest temperature.
