@@ -9,6 +9,7 @@ pub type Serial { pub readonly bits: u64 }
   claim has_right_checksum(@bits)
 
 Serial is Equal
+Serial is Ordered
 
 // Returns the serial number that the factory gives the probe with this id.
 pub fn Serial.new(id: ProbeId) -> Serial {

@@ -10,6 +10,8 @@ pub fn silo_of(ids: [ProbeId]) -> Silo { Silo(ids.map(id => probe(id))) }
 
 pub fn ids_up_to(last: ProbeId) -> List<ProbeId> { List.filled_by(Int(last), at => u64(at + 1)) }
 
+pub fn serials(ids: [ProbeId]) -> List<Serial> { ids.map(id => Serial(id)) }
+
 pub fn ids_in(survey: Survey) -> List<ProbeId> { survey.probes.map(serial => serial.id()) }
 
 pub fn survey_of(ids: [ProbeId], lost_contact: Bool = false) -> Survey {
