@@ -56,6 +56,9 @@ pub SearchError is Shown {
   }
 }
 
+pub const default_max_passes = 100_000
+pub const default_max_retries = 1000
+
 // Finds every probe that stays connected until the search ends, and reports each one once. A probe
 // that comes or goes during the search may be reported too.
 //
@@ -64,8 +67,10 @@ pub SearchError is Shown {
 //
 // A shorted reset or a spoiled pass is a setback, and is tried again. The search fails if it meets
 // more than max_retries of them in a row.
-pub fn find_probes(max_passes: Size = 100_000, max_retries: Size = 1000) -> Survey fails SearchError
-    uses Wire {
+pub fn find_probes(
+  max_passes: Size = default_max_passes,
+  max_retries: Size = default_max_retries,
+) -> Survey fails SearchError uses Wire {
   claim terminates
   claim Wire.reset.calls.size - shorted_resets() <= max_passes
   claim Wire.reset.calls.size <= max_passes * (max_retries + 1)

@@ -4,19 +4,56 @@ pub module
 
 must only panic explicitly
 
-import ./probefinder { Serial }
+import ./probefinder {
+  ReadError, SearchError, Serial, Survey, Temperature, Wire, default_max_passes,
+  default_max_retries, find_probes, read_temperature,
+}
+
+pub type Positive = Int where it >= 1
+
+pub data Settings {
+  // A round searches if the latest search was this many rounds ago.
+  interval: Positive = 10,
+
+  // The search's limits.
+  max_passes: Size = default_max_passes,
+  max_retries: Size = default_max_retries,
+}
+
+pub type Search = skipped | finished(Survey) | failed(SearchError)
+pub type Reading = temperature(Temperature) | failed(ReadError)
+
+// How one probe stands at the end of a round.
+pub data Status { serial: Serial, reading: Reading }
+
+// What a round did. Each list is in rising order of serial number.
+pub data Report {
+  search: Search,
+
+  // Every probe on the roster.
+  probes: List<Status> = [],
+
+  // The probes that this round's search added.
+  new: List<Serial> = [],
+}
 
 // What the roster remembers of one probe.
 type Member { serial: Serial }
 
 // The members are in rising order of serial number.
-pub type Roster { members: List<Member> }
+pub type Roster {
+  settings: Settings,
+  members: List<Member>,
+
+  // How many more rounds may go by without a search.
+  rounds_before_search: Int = 0,
+}
 
 // The saved serial numbers may be in any order, and repeats are ignored.
-pub fn Roster.new(saved: [Serial] = []) -> Roster {
+pub fn Roster.new(saved: [Serial] = [], settings: Settings = Settings {}) -> Roster {
   var serials = saved.sorted()
   serials.dedup()
-  Roster { members: serials.map(serial => Member { serial }) }
+  Roster { settings, members: serials.map(serial => Member { serial }) }
 }
 
 // In rising order.
@@ -25,6 +62,55 @@ pub fn Roster.probes(self) -> List<Serial> { @members.map(member => member.seria
 // Takes a probe off the roster, with its history. It does nothing if the probe isn't on it.
 pub fn Roster.forget(edit self, probe: Serial) {
   if @position_of(probe) is some(at) { _ = @members.remove(at) }
+}
+
+// Searches if that's due or forced, and then reads every probe on the roster. It never fails, since
+// whatever goes wrong is in the report.
+pub fn Roster.run_round(edit self, force_search: Bool = false) -> Report uses Wire {
+  var report = Report { search: :skipped }
+  if force_search or @members.is_empty() or @rounds_before_search == 0 {
+    report.search = search(@settings)
+    if report.search is :finished(survey) { report.new = @admit(survey.probes) }
+    @rounds_before_search = if report.needs_another_search() { 0 } else { @settings.interval - 1 }
+  } else {
+    @rounds_before_search -= 1
+  }
+
+  for member in @members {
+    report.probes.push(Status { serial: member.serial, reading: take_reading(member.serial) })
+  }
+
+  report
+}
+
+fn search(settings: Settings) -> Search {
+  survey = find_probes(settings.max_passes, settings.max_retries) catch error {
+    return :failed(error)
+  }
+
+  :finished(survey)
+}
+
+// A warning counts only while searches still add probes, since noise raises many false ones.
+fn Report.needs_another_search(self) -> Bool {
+  match @search {
+    :skipped => false
+    :finished(survey) => survey.lost_contact and not @new.is_empty()
+    :failed(_) => true
+  }
+}
+
+// Adds the probes that aren't on the roster yet, and returns them.
+fn Roster.admit(edit self, found: [Serial]) -> List<Serial> {
+  new = found.filter(probe => @position_of(probe) is none)
+  @members.append(new.map(serial => Member { serial }))
+  @members.sort_by(member => member.serial)
+  new
+}
+
+fn take_reading(probe: Serial) -> Reading {
+  temperature = read_temperature(probe) catch error { return :failed(error) }
+  :temperature(temperature)
 }
 
 fn Roster.position_of(self, probe: Serial) -> Size? {
