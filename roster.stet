@@ -15,7 +15,10 @@ pub data Settings {
   // A round searches if the latest search was this many rounds ago.
   interval: Positive = 10,
 
-  // The search's limits.
+  // How many readings a round may try for each probe.
+  tries: Positive = 3,
+
+  // The search's limits. The readings put up with max_retries shorted resets in a row too.
   max_passes: Size = default_max_passes,
   max_retries: Size = default_max_retries,
 }
@@ -76,8 +79,16 @@ pub fn Roster.run_round(edit self, force_search: Bool = false) -> Report uses Wi
     @rounds_before_search -= 1
   }
 
+  var has_given_up = false
   for member in @members {
-    report.probes.push(Status { serial: member.serial, reading: take_reading(member.serial) })
+    reading: Reading = if has_given_up {
+      :failed(:shorted)
+    } else {
+      take_reading(member.serial, @settings.tries, @settings.max_retries)
+    }
+
+    has_given_up = reading == :failed(:shorted)
+    report.probes.push(Status { serial: member.serial, reading })
   }
 
   report
@@ -108,9 +119,25 @@ fn Roster.admit(edit self, found: [Serial]) -> List<Serial> {
   new
 }
 
-fn take_reading(probe: Serial) -> Reading {
-  temperature = read_temperature(probe) catch error { return :failed(error) }
-  :temperature(temperature)
+// Returns the first temperature, or else the last error. That's :shorted only if more than
+// max_retries resets in a row were. Otherwise the last reset wasn't shorted, so the next probe's
+// count of them starts at 0.
+fn take_reading(probe: Serial, tries: Positive, max_retries: Size) -> Reading {
+  var tries_left = tries, retries_left = max_retries
+  loop {
+    temperature = read_temperature(probe) catch error {
+      if error == :shorted {
+        retries_left = Size.of(retries_left - 1) else return :failed(error)
+      } else {
+        tries_left = Positive.of(tries_left - 1) else return :failed(error)
+        retries_left = max_retries
+      }
+
+      continue
+    }
+
+    return :temperature(temperature)
+  }
 }
 
 fn Roster.position_of(self, probe: Serial) -> Size? {
