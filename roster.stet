@@ -18,6 +18,9 @@ pub data Settings {
   // How many readings a round may try for each probe.
   tries: Positive = 3,
 
+  // After this many misses in a row, a probe is lost, and gets just one try in each round.
+  patience: Positive = 3,
+
   // The search's limits. The readings put up with max_retries shorted resets in a row too.
   max_passes: Size = default_max_passes,
   max_retries: Size = default_max_retries,
@@ -27,7 +30,19 @@ pub type Search = skipped | finished(Survey) | failed(SearchError)
 pub type Reading = temperature(Temperature) | failed(ReadError)
 
 // How one probe stands at the end of a round.
-pub data Status { serial: Serial, reading: Reading }
+pub data Status {
+  serial: Serial,
+
+  // This round's temperature, or else its last error.
+  reading: Reading,
+
+  // From this round or an earlier one. This is none if the probe has never given a temperature.
+  last_good: Temperature?,
+
+  // How many rounds in a row have given it no temperature.
+  misses: Size,
+  is_lost: Bool,
+}
 
 // What a round did. Each list is in rising order of serial number.
 pub data Report {
@@ -36,12 +51,15 @@ pub data Report {
   // Every probe on the roster.
   probes: List<Status> = [],
 
-  // The probes that this round's search added.
+  // The probes that this round's search added, those that became lost in this round, and the lost
+  // ones that gave a temperature again.
   new: List<Serial> = [],
+  lost: List<Serial> = [],
+  back: List<Serial> = [],
 }
 
 // What the roster remembers of one probe.
-type Member { serial: Serial }
+type Member { serial: Serial, last_good: Temperature? = none, misses: Size = 0 }
 
 // The members are in rising order of serial number.
 pub type Roster {
@@ -80,15 +98,19 @@ pub fn Roster.run_round(edit self, force_search: Bool = false) -> Report uses Wi
   }
 
   var has_given_up = false
-  for member in @members {
+  for edit member in @members {
+    was_lost = member.is_lost(@settings)
     reading: Reading = if has_given_up {
       :failed(:shorted)
     } else {
-      take_reading(member.serial, @settings.tries, @settings.max_retries)
+      take_reading(member.serial, if was_lost { 1 } else { @settings.tries }, @settings.max_retries)
     }
 
     has_given_up = reading == :failed(:shorted)
-    report.probes.push(Status { serial: member.serial, reading })
+    status = member.record(reading, @settings)
+    report.probes.push(status)
+    if status.is_lost and not was_lost { report.lost.push(member.serial) }
+    if was_lost and not status.is_lost { report.back.push(member.serial) }
   }
 
   report
@@ -137,6 +159,27 @@ fn take_reading(probe: Serial, tries: Positive, max_retries: Size) -> Reading {
     }
 
     return :temperature(temperature)
+  }
+}
+
+fn Member.is_lost(self, settings: Settings) -> Bool { @misses >= settings.patience }
+
+// Adds a round's reading to the probe's history, and returns how it now stands.
+fn Member.record(edit self, reading: Reading, settings: Settings) -> Status {
+  match reading {
+    :temperature(temperature) => {
+      @last_good = temperature
+      @misses = 0
+    }
+    :failed(_) => @misses += 1
+  }
+
+  Status {
+    serial: @serial,
+    reading,
+    last_good: @last_good,
+    misses: @misses,
+    is_lost: @is_lost(settings),
   }
 }
 

@@ -1,20 +1,7 @@
 // How often a round tries a reading, and how many shorted resets it puts up with.
 
-import probefinder { ProbeId, ReadError, Serial }
-import probefinder/roster { Report, Settings, Status }
-import ./site { Site, all_read, quiet_round, was_read }
-
-// Probes 1, 2 and 3, after a healthy first round.
-fn known_site(settings: Settings = Settings {}) -> Site {
-  var site = Site([1, 2, 3], settings: settings)
-  expect site.run_round().probes == all_read([1, 2, 3])
-  site
-}
-
-// The status of a probe that gave its temperature in the round before, but not in this one.
-fn missed(id: ProbeId, error: ReadError) -> Status {
-  Status { serial: Serial(id), reading: :failed(error) }
-}
+import probefinder/roster { Report, Settings }
+import ./site { Site, all_read, known_site, missed, quiet_round, was_read }
 
 test "a round puts up with 1,000 shorted resets in a row, and gives up at the next" {
   var site = known_site()
@@ -39,7 +26,9 @@ test "a failed reading is repeated" {
 test "with one try, a failed reading stands" {
   var site = known_site(Settings { tries: 1 })
   site.silo.schedule(89, :short(1))
-  expect site.run_round().probes == [missed(1, :bad_checksum), was_read(2), was_read(3)]
+  probes = site.run_round().probes
+  expect probes == [missed(1, :bad_checksum), was_read(2), was_read(3)]
+  expect probes[0].misses == 1 and probes[0].last_good?.hundredths == 1501
   expect site.cost == (3, 324)
 }
 

@@ -1,6 +1,6 @@
 // A roster and its silo, for tests that run rounds.
 
-import probefinder { ProbeId, Serial, Temperature, Wire }
+import probefinder { ProbeId, ReadError, Serial, Temperature, Wire }
 import probefinder/roster { Report, Roster, Settings, Status }
 import probefinder/simulator { Probe, Silo }
 import ./helpers { serials }
@@ -18,6 +18,13 @@ pub fn grain_probe(id: ProbeId) -> Probe {
 
 pub fn Site.new(ids: [ProbeId], saved: [ProbeId] = [], settings: Settings = Settings {}) -> Site {
   Site { roster: Roster(serials(saved), settings), silo: Silo(ids.map(id => grain_probe(id))) }
+}
+
+// Probes 1, 2 and 3, after a healthy first round.
+pub fn known_site(settings: Settings = Settings {}) -> Site {
+  var site = Site([1, 2, 3], settings: settings)
+  expect site.run_round().probes == all_read([1, 2, 3])
+  site
 }
 
 pub fn Site.run_round(edit self, force_search: Bool = false) -> Report {
@@ -39,7 +46,18 @@ pub fn Site.unplug(edit self, id: ProbeId, tick: Size = 0) {
 
 // The status of a probe that gave its temperature.
 pub fn was_read(id: ProbeId) -> Status {
-  Status { serial: Serial(id), reading: :temperature(temperature_of(id)) }
+  Status {
+    serial: Serial(id),
+    reading: :temperature(temperature_of(id)),
+    last_good: temperature_of(id),
+    misses: 0,
+    is_lost: false,
+  }
+}
+
+// The status of a probe that gave its temperature in an earlier round, but not in this one.
+pub fn missed(id: ProbeId, error: ReadError, misses: Size = 1, is_lost: Bool = false) -> Status {
+  Status { ..was_read(id), reading: :failed(error), misses, is_lost }
 }
 
 pub fn all_read(ids: [ProbeId]) -> List<Status> { ids.map(id => was_read(id)) }
