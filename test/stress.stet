@@ -1,9 +1,10 @@
 // Finds and reads thousands of probes, first on a healthy wire and then while half of them drop
-// out. The number of probes is an optional argument. Without it, this tries a few thousand, and
-// then as many as a search allows by default.
+// out, and then watches them with a roster. The number of probes is an optional argument. Without
+// it, this tries a few thousand, and then as many as a search allows by default.
 
 import probefinder { Serial, Temperature, Wire, find_probes, read_temperature }
 import random
+import probefinder/roster { Reading, Roster, Settings }
 import probefinder/simulator { Probe, Silo }
 
 const ticks_per_pass = 203
@@ -64,6 +65,39 @@ fn run_with_dropouts(probes: [Probe], edit rng: random.Rng) {
   )
 }
 
+// Every other probe is saved, in falling order, so that the search's new ones fall between them.
+fn run_rounds(probes: [Probe]) {
+  start = Clock.monotonic()
+  serials = probes.map(probe => Serial(probe.serial >> 16))
+  var silo = Silo(probes), saved = List<Serial>()
+  for at in 0..serials.size by 2 { saved.push(serials[at]) }
+  var roster = Roster(saved.reversed(), Settings { patience: 1 })
+
+  first = with Wire = edit silo { roster.run_round() }
+  check(first.new.size == serials.size - saved.size, "the rest are new")
+  check(first.probes.map(status => status.serial) == serials, "each is reported once")
+  check(silo.resets == 2 * probes.size, "one pass and one reading per probe")
+
+  silo.schedule(0, :short(1001))
+  second = with Wire = edit silo { roster.run_round() }
+  check(second.lost == serials, "a long short loses them all")
+
+  third = with Wire = edit silo { roster.run_round() }
+  check(third.back == serials, "they all come back")
+  check(
+    third.probes.map(status => status.reading)
+      == probes.map(probe => Reading.temperature(probe.temperature)),
+    "each reading is right",
+  )
+  check(silo.resets == 3 * probes.size + 1001, "one more reading per probe")
+  Console.print("roster: ran three rounds in {Clock.monotonic() - start}")
+
+  forgetting = Clock.monotonic()
+  for serial in serials { roster.forget(serial) }
+  check(roster.probes().is_empty(), "all are forgotten")
+  Console.print("roster: forgot them all in {Clock.monotonic() - forgetting}")
+}
+
 fn main() {
   counts: List<Size> = match Env.args() {
     [] => [5000, 100_000]
@@ -76,5 +110,6 @@ fn main() {
     probes = random_probes(count, edit rng)
     run_healthy(probes)
     run_with_dropouts(probes, edit rng)
+    run_rounds(probes)
   }
 }
