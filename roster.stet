@@ -61,7 +61,6 @@ pub data Report {
 // What the roster remembers of one probe.
 type Member { serial: Serial, last_good: Temperature? = none, misses: Size = 0 }
 
-// The members are in rising order of serial number.
 pub type Roster {
   settings: Settings,
   members: List<Member>,
@@ -69,36 +68,148 @@ pub type Roster {
   // How many more rounds may go by without a search.
   rounds_before_search: Int = 0,
 }
+  claim is_rising(@members.map(member => member.serial))
+
+spec fn is_rising(serials: [Serial]) -> Bool {
+  every later in 0..serials.size {
+    every earlier in 0..later { serials[earlier].bits < serials[later].bits }
+  }
+}
 
 // The saved serial numbers may be in any order, and repeats are ignored.
 pub fn Roster.new(saved: [Serial] = [], settings: Settings = Settings {}) -> Roster {
+  claim result.settings == settings
+  claim every probe: Serial { result.probes().has(probe) == saved.has(probe) }
+  claim every member in result.members { member.last_good is none and member.misses == 0 }
+
   var serials = saved.sorted()
   serials.dedup()
   Roster { settings, members: serials.map(serial => Member { serial }) }
 }
 
 // In rising order.
-pub fn Roster.probes(self) -> List<Serial> { @members.map(member => member.serial) }
+pub fn Roster.probes(self) -> List<Serial> {
+  claim is_rising(result)
+
+  @members.map(member => member.serial)
+}
 
 // Takes a probe off the roster, with its history. It does nothing if the probe isn't on it.
 pub fn Roster.forget(edit self, probe: Serial) {
+  claim every member: Member {
+    @members.has(member) == ((old @members).has(member) and member.serial != probe)
+  }
+
+  claim @settings == old @settings and @rounds_before_search == old @rounds_before_search
+
   if @position_of(probe) is some(at) { _ = @members.remove(at) }
 }
 
 // Searches if that's due or forced, and then reads every probe on the roster. It never fails, since
 // whatever goes wrong is in the report.
 pub fn Roster.run_round(edit self, force_search: Bool = false) -> Report uses Wire {
-  var report = Report { search: :skipped }
-  if force_search or @members.is_empty() or @rounds_before_search == 0 {
-    report.search = search(@settings)
-    if report.search is :finished(survey) { report.new = @admit(survey.probes) }
-    @rounds_before_search = if report.needs_another_search() { 0 } else { @settings.interval - 1 }
-  } else {
-    @rounds_before_search -= 1
+  claim terminates
+  claim @settings == old @settings
+
+  // It reports each probe on the roster once.
+  claim result.probes.map(status => status.serial) == @probes()
+
+  // No probe leaves, and just the new ones join, which are those found that weren't on the roster.
+  claim every probe: Serial {
+    @probes().has(probe) == ((old self).probes().has(probe) or result.new.has(probe))
   }
 
-  var has_given_up = false
+  claim every probe: Serial {
+    result.new.has(probe)
+      == (result.search is :finished(survey)
+        and survey.probes.has(probe)
+        and not (old self).probes().has(probe))
+  }
+
+  claim is_rising(result.new)
+
+  (search, new) = @search_if_due(force_search)
+  Report { ..@read_all(), search, new }
+}
+
+// Returns the search, and the probes that it added.
+fn Roster.search_if_due(edit self, is_forced: Bool) -> (Search, List<Serial>) {
+  claim @settings == old @settings and is_rising(result.1)
+  claim every probe: Serial {
+    @probes().has(probe) == ((old self).probes().has(probe) or result.1.has(probe))
+  }
+
+  claim every probe: Serial {
+    result.1.has(probe)
+      == (result.0 is :finished(survey)
+        and survey.probes.has(probe)
+        and not (old self).probes().has(probe))
+  }
+
+  if not is_forced and not @members.is_empty() and @rounds_before_search > 0 {
+    @rounds_before_search -= 1
+    return (:skipped, [])
+  }
+
+  survey = find_probes(@settings.max_passes, @settings.max_retries) catch error {
+    @rounds_before_search = 0
+    return (:failed(error), [])
+  }
+
+  // A warning counts only while searches still add probes, since noise raises many false ones.
+  new = @admit(survey.probes)
+  @rounds_before_search = if survey.lost_contact and new.size > 0 {
+    0
+  } else {
+    @settings.interval - 1
+  }
+
+  (:finished(survey), new)
+}
+
+// Adds the probes that aren't on the roster yet, and returns them.
+fn Roster.admit(edit self, found: [Serial]) -> List<Serial> {
+  proved require is_rising(found)
+
+  claim is_rising(result)
+  claim every probe: Serial {
+    result.has(probe) == (found.has(probe) and not (old self).probes().has(probe))
+  }
+
+  claim every probe: Serial {
+    @probes().has(probe) == ((old self).probes().has(probe) or result.has(probe))
+  }
+
+  claim @settings == old @settings and @rounds_before_search == old @rounds_before_search
+
+  new = found.filter(probe => @position_of(probe) is none)
+  prove is_rising(new) and every probe in new {
+    every member in @members { member.serial != probe }
+  }
+
+  @members.append(new.map(serial => Member { serial }))
+  prove has_no_repeats(@members)
+  @members.sort_by(member => member.serial)
+  prove has_no_repeats(@members)
+  new
+}
+
+spec fn has_no_repeats(members: [Member]) -> Bool {
+  every later in 0..members.size {
+    every earlier in 0..later { members[earlier].serial != members[later].serial }
+  }
+}
+
+// The part of a round that follows its search.
+fn Roster.read_all(edit self) -> Report {
+  claim @settings == old @settings and @rounds_before_search == old @rounds_before_search
+  claim @probes() == (old self).probes()
+  claim result.probes.map(status => status.serial) == @probes()
+
+  var report = Report { search: :skipped }, has_given_up = false
   for edit member in @members {
+    invariant @members.map(other => other.serial) == (old @members).map(other => other.serial)
+
     was_lost = member.is_lost(@settings)
     reading: Reading = if has_given_up {
       :failed(:shorted)
@@ -116,37 +227,14 @@ pub fn Roster.run_round(edit self, force_search: Bool = false) -> Report uses Wi
   report
 }
 
-fn search(settings: Settings) -> Search {
-  survey = find_probes(settings.max_passes, settings.max_retries) catch error {
-    return :failed(error)
-  }
-
-  :finished(survey)
-}
-
-// A warning counts only while searches still add probes, since noise raises many false ones.
-fn Report.needs_another_search(self) -> Bool {
-  match @search {
-    :skipped => false
-    :finished(survey) => survey.lost_contact and not @new.is_empty()
-    :failed(_) => true
-  }
-}
-
-// Adds the probes that aren't on the roster yet, and returns them.
-fn Roster.admit(edit self, found: [Serial]) -> List<Serial> {
-  new = found.filter(probe => @position_of(probe) is none)
-  @members.append(new.map(serial => Member { serial }))
-  @members.sort_by(member => member.serial)
-  new
-}
-
 // Returns the first temperature, or else the last error. That's :shorted only if more than
 // max_retries resets in a row were. Otherwise the last reset wasn't shorted, so the next probe's
 // count of them starts at 0.
 fn take_reading(probe: Serial, tries: Positive, max_retries: Size) -> Reading {
   var tries_left = tries, retries_left = max_retries
   loop {
+    decreases (tries_left, retries_left)
+
     temperature = read_temperature(probe) catch error {
       if error == :shorted {
         retries_left = Size.of(retries_left - 1) else return :failed(error)
@@ -184,6 +272,9 @@ fn Member.record(edit self, reading: Reading, settings: Settings) -> Status {
 }
 
 fn Roster.position_of(self, probe: Serial) -> Size? {
+  claim (result is not none) == @probes().has(probe)
+  claim if result is some(at) { at < @members.size and @members[at].serial == probe }
+
   at = @members.partition_point(member => member.serial < probe)
   if at < @members.size and @members[at].serial == probe { at } else { none }
 }
