@@ -220,7 +220,7 @@ pub fn find_probes(
   fail SearchError.too_many_passes(max_passes)
 }
 
-spec fn shorted_resets() -> Int { Wire.reset.calls.count(call => call.result == :shorted) }
+internal spec fn shorted_resets() -> Int { Wire.reset.calls.count(call => call.result == :shorted) }
 
 // How many shorted resets and spoiled passes there have been since any other pass.
 spec fn setbacks_in_a_row() -> Int {
@@ -257,6 +257,7 @@ pub fn read_temperature(probe: Serial) -> Temperature fails ReadError uses Wire 
 
   claim Wire.reset.calls.size == 1
   claim before Wire.slot(_) { Wire.reset returned :present }
+  claim (fails :shorted) == (Wire.reset returned :shorted)
 
   // A temperature is given only if this probe was addressed, and the wire then carried that
   // temperature, its checksum and a sign-off.

@@ -6,7 +6,7 @@ must only panic explicitly
 
 import ./probefinder {
   ReadError, SearchError, Serial, Survey, Temperature, Wire, default_max_passes,
-  default_max_retries, find_probes, read_temperature,
+  default_max_retries, find_probes, read_temperature, shorted_resets,
 }
 
 pub type Positive = Int where it >= 1
@@ -128,13 +128,41 @@ pub fn Roster.run_round(edit self, force_search: Bool = false) -> Report uses Wi
 
   claim is_rising(result.new)
 
+  // A probe has a temperature just when one of this round's readings gave it, so it's never old.
+  claim every status in result.probes { status.is_as_read() }
+
+  // If no reading fails, as none does on a healthy wire, it costs one for each probe, and its
+  // search.
+  claim never uses Wire except [find_probes, read_temperature]
+  claim find_probes.calls.size == if result.search == :skipped { 0 } else { 1 }
+  claim if read_temperature never failed _ {
+    read_temperature.calls.size == result.probes.size
+      and every status in result.probes { status.reading is :temperature(_) }
+  }
+
+  // It takes a short of more than max_retries ticks to give a probe the shorted error.
+  claim every status in result.probes {
+    status.reading != :failed(:shorted) or shorted_resets() > @settings.max_retries
+  }
+
   (search, new) = @search_if_due(force_search)
   Report { ..@read_all(), search, new }
+}
+
+spec fn Status.is_as_read(self) -> Bool {
+  match @reading {
+    :temperature(temperature) => any read_temperature(probe) returned given {
+      probe == @serial and given == temperature
+    }
+    :failed(_) => every read_temperature(probe) returned _ { probe != @serial }
+  }
 }
 
 // Returns the search, and the probes that it added.
 fn Roster.search_if_due(edit self, is_forced: Bool) -> (Search, List<Serial>) {
   claim @settings == old @settings and is_rising(result.1)
+  claim read_temperature never called
+  claim find_probes.calls.size == if result.0 == :skipped { 0 } else { 1 }
   claim every probe: Serial {
     @probes().has(probe) == ((old self).probes().has(probe) or result.1.has(probe))
   }
@@ -205,9 +233,34 @@ fn Roster.read_all(edit self) -> Report {
   claim @settings == old @settings and @rounds_before_search == old @rounds_before_search
   claim @probes() == (old self).probes()
   claim result.probes.map(status => status.serial) == @probes()
+  claim find_probes never called
+  claim every status in result.probes { status.is_as_read() }
+  claim if read_temperature never failed _ {
+    read_temperature.calls.size == result.probes.size
+      and every status in result.probes { status.reading is :temperature(_) }
+  }
+
+  claim every status in result.probes {
+    status.reading != :failed(:shorted) or shorted_resets() > @settings.max_retries
+  }
 
   var report = Report { search: :skipped }, has_given_up = false
-  for edit member in @members {
+  for at, edit member in @members {
+    invariant report.probes.size == at
+    invariant every done, status in report.probes { status.serial == @members[done].serial }
+    invariant every read_temperature(probe) returned _ {
+      any status in report.probes { status.serial == probe }
+    }
+
+    invariant every status in report.probes { status.is_as_read() }
+    invariant if read_temperature never failed _ {
+      read_temperature.calls.size == at
+        and not has_given_up
+        and every status in report.probes { status.reading is :temperature(_) }
+    }
+
+    invariant not has_given_up or shorted_resets() > @settings.max_retries
+    invariant every status in report.probes { status.reading != :failed(:shorted) or has_given_up }
     invariant @members.map(other => other.serial) == (old @members).map(other => other.serial)
 
     was_lost = member.is_lost(@settings)
@@ -231,9 +284,31 @@ fn Roster.read_all(edit self) -> Report {
 // max_retries resets in a row were. Otherwise the last reset wasn't shorted, so the next probe's
 // count of them starts at 0.
 fn take_reading(probe: Serial, tries: Positive, max_retries: Size) -> Reading {
+  claim every read_temperature(asked) returned given {
+    asked == probe and result == :temperature(given)
+  }
+
+  claim if result is :temperature(temperature) {
+    any read_temperature(asked) returned given { asked == probe and given == temperature }
+  }
+
+  claim if read_temperature never failed _ {
+    read_temperature.calls.size == 1 and result is :temperature(_)
+  }
+
+  // It gives up only at one of its two limits, and a shorted reset isn't a try.
+  claim tries_made() <= tries
+  claim if result is :failed(error) {
+    if error == :shorted { shorted_resets() > max_retries } else { tries_made() == tries }
+  }
+
   var tries_left = tries, retries_left = max_retries
   loop {
     decreases (tries_left, retries_left)
+    invariant read_temperature never returned _
+    invariant read_temperature.calls.size == 0 or read_temperature failed _
+    invariant tries_made() == tries - tries_left
+    invariant shorted_resets() >= max_retries - retries_left
 
     temperature = read_temperature(probe) catch error {
       if error == :shorted {
@@ -249,6 +324,8 @@ fn take_reading(probe: Serial, tries: Positive, max_retries: Size) -> Reading {
     return :temperature(temperature)
   }
 }
+
+spec fn tries_made() -> Int { Wire.reset.calls.size - shorted_resets() }
 
 fn Member.is_lost(self, settings: Settings) -> Bool { @misses >= settings.patience }
 
