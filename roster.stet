@@ -145,6 +145,19 @@ pub fn Roster.run_round(edit self, force_search: Bool = false) -> Report uses Wi
     status.reading != :failed(:shorted) or shorted_resets() > @settings.max_retries
   }
 
+  // Each probe carries on from its own history, and a new one from none.
+  claim every status in result.probes {
+    every earlier: Member {
+      if earlier.serial == status.serial and (old self).starts_with(earlier) {
+        status.follows(earlier, @settings) and result.lists(status, earlier, @settings)
+      }
+    }
+  }
+
+  claim @members == result.probes.map(status => status.remembered())
+  claim is_rising(result.lost) and is_rising(result.back)
+  claim every probe in result.lost + result.back { @probes().has(probe) }
+
   (search, new) = @search_if_due(force_search)
   Report { ..@read_all(), search, new }
 }
@@ -158,9 +171,36 @@ spec fn Status.is_as_read(self) -> Bool {
   }
 }
 
+// Whether a probe would begin a round with this history.
+spec fn Roster.starts_with(self, member: Member) -> Bool {
+  @members.has(member)
+    or (member == Member { serial: member.serial } and not @probes().has(member.serial))
+}
+
+spec fn Status.remembered(self) -> Member {
+  Member { serial: @serial, last_good: @last_good, misses: @misses }
+}
+
+spec fn Status.follows(self, earlier: Member, settings: Settings) -> Bool {
+  has_history = match @reading {
+    :temperature(temperature) => @last_good == temperature and @misses == 0
+    :failed(_) => @last_good == earlier.last_good and @misses == earlier.misses + 1
+  }
+
+  has_history and @is_lost == (@misses >= settings.patience)
+}
+
+// Whether the probe is listed as lost, and as back, just when it should be.
+spec fn Report.lists(self, status: Status, earlier: Member, settings: Settings) -> Bool {
+  @lost.has(status.serial) == (status.misses == settings.patience)
+    and @back.has(status.serial)
+      == (earlier.misses >= settings.patience and status.reading is :temperature(_))
+}
+
 // Returns the search, and the probes that it added.
 fn Roster.search_if_due(edit self, is_forced: Bool) -> (Search, List<Serial>) {
   claim @settings == old @settings and is_rising(result.1)
+  claim every member in @members { (old self).starts_with(member) }
   claim read_temperature never called
   claim find_probes.calls.size == if result.0 == :skipped { 0 } else { 1 }
   claim every probe: Serial {
@@ -208,6 +248,7 @@ fn Roster.admit(edit self, found: [Serial]) -> List<Serial> {
     @probes().has(probe) == ((old self).probes().has(probe) or result.has(probe))
   }
 
+  claim every member in @members { (old self).starts_with(member) }
   claim @settings == old @settings and @rounds_before_search == old @rounds_before_search
 
   new = found.filter(probe => @position_of(probe) is none)
@@ -244,9 +285,37 @@ fn Roster.read_all(edit self) -> Report {
     status.reading != :failed(:shorted) or shorted_resets() > @settings.max_retries
   }
 
+  claim every at, status in result.probes {
+    status.follows((old @members)[at], @settings)
+      and result.lists(status, (old @members)[at], @settings)
+  }
+
+  claim @members == result.probes.map(status => status.remembered())
+  claim is_rising(result.lost) and is_rising(result.back)
+  claim every probe in result.lost + result.back { @probes().has(probe) }
+
   var report = Report { search: :skipped }, has_given_up = false
   for at, edit member in @members {
     invariant report.probes.size == at
+    invariant every later in at..@members.size { @members[later] == (old @members)[later] }
+    invariant every done, status in report.probes { @members[done] == status.remembered() }
+    invariant every done, status in report.probes {
+      status.follows((old @members)[done], @settings)
+    }
+
+    invariant every probe in report.lost {
+      any status in report.probes { status.serial == probe }
+    }
+
+    invariant every probe in report.back {
+      any status in report.probes { status.serial == probe }
+    }
+
+    invariant is_rising(report.lost) and is_rising(report.back)
+    invariant every done, status in report.probes {
+      report.lists(status, (old @members)[done], @settings)
+    }
+
     invariant every done, status in report.probes { status.serial == @members[done].serial }
     invariant every read_temperature(probe) returned _ {
       any status in report.probes { status.serial == probe }
