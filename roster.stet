@@ -69,6 +69,7 @@ pub type Roster {
   rounds_before_search: Int = 0,
 }
   claim is_rising(@members.map(member => member.serial))
+  claim 0 <= @rounds_before_search < @settings.interval
 
 spec fn is_rising(serials: [Serial]) -> Bool {
   every later in 0..serials.size {
@@ -78,7 +79,7 @@ spec fn is_rising(serials: [Serial]) -> Bool {
 
 // The saved serial numbers may be in any order, and repeats are ignored.
 pub fn Roster.new(saved: [Serial] = [], settings: Settings = Settings {}) -> Roster {
-  claim result.settings == settings
+  claim result.settings == settings and result.rounds_before_search == 0
   claim every probe: Serial { result.probes().has(probe) == saved.has(probe) }
   claim every member in result.members { member.last_good is none and member.misses == 0 }
 
@@ -111,6 +112,15 @@ pub fn Roster.run_round(edit self, force_search: Bool = false) -> Report uses Wi
   claim terminates
   claim @settings == old @settings
 
+  // It searches when asked or empty, and never lets a whole interval go by without a search.
+  claim if result.search == :skipped {
+    not force_search
+      and (old @members).size > 0
+      and @rounds_before_search == old @rounds_before_search - 1
+  }
+
+  claim result.search.is_as_run(@settings)
+
   // It reports each probe on the roster once.
   claim result.probes.map(status => status.serial) == @probes()
 
@@ -140,10 +150,13 @@ pub fn Roster.run_round(edit self, force_search: Bool = false) -> Report uses Wi
       and every status in result.probes { status.reading is :temperature(_) }
   }
 
-  // It takes a short of more than max_retries ticks to give a probe the shorted error.
+  // A probe goes without a temperature only after more than max_retries shorted resets, or once it
+  // has had all its tries.
   claim every status in result.probes {
     status.reading != :failed(:shorted) or shorted_resets() > @settings.max_retries
   }
+
+  claim every status in result.probes { status.had_its_tries(@settings) }
 
   // Each probe carries on from its own history, and a new one from none.
   claim every status in result.probes {
@@ -160,6 +173,23 @@ pub fn Roster.run_round(edit self, force_search: Bool = false) -> Report uses Wi
 
   (search, new) = @search_if_due(force_search)
   Report { ..@read_all(), search, new }
+}
+
+spec fn Search.is_as_run(self, settings: Settings) -> Bool {
+  match self {
+    :skipped => find_probes never called
+    :finished(survey) => find_probes(settings.max_passes, settings.max_retries) returned survey
+    :failed(error) => find_probes(settings.max_passes, settings.max_retries) failed error
+  }
+}
+
+// With more misses than the patience, the probe was already lost, and so was due just one try.
+spec fn Status.had_its_tries(self, settings: Settings) -> Bool {
+  due = if @misses > settings.patience { 1 } else { settings.tries }
+  @reading is :temperature(_) | :failed(:shorted)
+    or any take_reading(probe, tries, _) returned reading {
+      probe == @serial and tries == due and reading == @reading
+    }
 }
 
 spec fn Status.is_as_read(self) -> Bool {
@@ -202,6 +232,13 @@ fn Roster.search_if_due(edit self, is_forced: Bool) -> (Search, List<Serial>) {
   claim @settings == old @settings and is_rising(result.1)
   claim every member in @members { (old self).starts_with(member) }
   claim read_temperature never called
+  claim result.0.is_as_run(@settings)
+  claim if result.0 == :skipped {
+    not is_forced
+      and (old @members).size > 0
+      and @rounds_before_search == old @rounds_before_search - 1
+  }
+
   claim find_probes.calls.size == if result.0 == :skipped { 0 } else { 1 }
   claim every probe: Serial {
     @probes().has(probe) == ((old self).probes().has(probe) or result.1.has(probe))
@@ -275,6 +312,7 @@ fn Roster.read_all(edit self) -> Report {
   claim @probes() == (old self).probes()
   claim result.probes.map(status => status.serial) == @probes()
   claim find_probes never called
+  claim every status in result.probes { status.had_its_tries(@settings) }
   claim every status in result.probes { status.is_as_read() }
   claim if read_temperature never failed _ {
     read_temperature.calls.size == result.probes.size
@@ -297,6 +335,7 @@ fn Roster.read_all(edit self) -> Report {
   var report = Report { search: :skipped }, has_given_up = false
   for at, edit member in @members {
     invariant report.probes.size == at
+    invariant every status in report.probes { status.had_its_tries(@settings) }
     invariant every later in at..@members.size { @members[later] == (old @members)[later] }
     invariant every done, status in report.probes { @members[done] == status.remembered() }
     invariant every done, status in report.probes {
