@@ -112,13 +112,10 @@ pub fn Roster.run_round(edit self, force_search: Bool = false) -> Report uses Wi
   claim terminates
   claim @settings == old @settings
 
-  // It searches when asked or empty, and never lets a whole interval go by without a search.
-  claim if result.search == :skipped {
-    not force_search
-      and (old @members).size > 0
-      and @rounds_before_search == old @rounds_before_search - 1
-  }
-
+  // It searches just when it's asked to, the roster is empty or the wait has run out.
+  claim (result.search == :skipped)
+    == (not force_search and (old @members).size > 0 and old @rounds_before_search > 0)
+  claim @rounds_before_search == (old self).wait_after(result.search, result.new)
   claim result.search.is_as_run(@settings)
 
   // It reports each probe on the roster once.
@@ -173,6 +170,16 @@ pub fn Roster.run_round(edit self, force_search: Bool = false) -> Report uses Wi
 
   (search, new) = @search_if_due(force_search)
   Report { ..@read_all(), search, new }
+}
+
+// How many rounds may go by without a search, after a round that did this.
+spec fn Roster.wait_after(self, search: Search, new: [Serial]) -> Int {
+  match search {
+    :skipped => @rounds_before_search - 1
+    :failed(_) => 0
+    :finished(survey) if survey.lost_contact and not new.is_empty() => 0
+    :finished(_) => @settings.interval - 1
+  }
 }
 
 spec fn Search.is_as_run(self, settings: Settings) -> Bool {
@@ -233,12 +240,9 @@ fn Roster.search_if_due(edit self, is_forced: Bool) -> (Search, List<Serial>) {
   claim every member in @members { (old self).starts_with(member) }
   claim read_temperature never called
   claim result.0.is_as_run(@settings)
-  claim if result.0 == :skipped {
-    not is_forced
-      and (old @members).size > 0
-      and @rounds_before_search == old @rounds_before_search - 1
-  }
-
+  claim (result.0 == :skipped)
+    == (not is_forced and (old @members).size > 0 and old @rounds_before_search > 0)
+  claim @rounds_before_search == (old self).wait_after(result.0, result.1)
   claim find_probes.calls.size == if result.0 == :skipped { 0 } else { 1 }
   claim every probe: Serial {
     @probes().has(probe) == ((old self).probes().has(probe) or result.1.has(probe))
