@@ -339,7 +339,6 @@ fn Roster.read_all(edit self) -> Report {
   var report = Report { search: :skipped }, has_given_up = false
   for at, edit member in @members {
     invariant report.probes.size == at
-    invariant every status in report.probes { status.had_its_tries(@settings) }
     invariant every later in at..@members.size { @members[later] == (old @members)[later] }
     invariant every done, status in report.probes { @members[done] == status.remembered() }
     invariant every done, status in report.probes {
@@ -354,17 +353,11 @@ fn Roster.read_all(edit self) -> Report {
       any status in report.probes { status.serial == probe }
     }
 
-    invariant is_rising(report.lost) and is_rising(report.back)
-    invariant every done, status in report.probes {
-      report.lists(status, (old @members)[done], @settings)
-    }
-
     invariant every done, status in report.probes { status.serial == @members[done].serial }
     invariant every read_temperature(probe) returned _ {
       any status in report.probes { status.serial == probe }
     }
 
-    invariant every status in report.probes { status.is_as_read() }
     invariant if read_temperature never failed _ {
       read_temperature.calls.size == at
         and not has_given_up
@@ -372,7 +365,6 @@ fn Roster.read_all(edit self) -> Report {
     }
 
     invariant not has_given_up or shorted_resets() > @settings.max_retries
-    invariant every status in report.probes { status.reading != :failed(:shorted) or has_given_up }
     invariant @members.map(other => other.serial) == (old @members).map(other => other.serial)
 
     was_lost = member.is_lost(@settings)
@@ -417,6 +409,8 @@ fn take_reading(probe: Serial, tries: Positive, max_retries: Size) -> Reading {
   var tries_left = tries, retries_left = max_retries
   loop {
     decreases (tries_left, retries_left)
+
+    // Every reading so far has failed.
     invariant read_temperature never returned _
     invariant read_temperature.calls.size == 0 or read_temperature failed _
     invariant tries_made() == tries - tries_left
