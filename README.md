@@ -1,11 +1,12 @@
 # probefinder
 
-A bus driver for the temperature probes that hang from one wire in a grain silo, and a simulated silo to run it on. It discovers the probes by walking the tree of their serial numbers, copes with those that drop out, and reads their temperatures.
+A bus driver for the temperature probes that hang from one wire in a grain silo, and a simulated silo to run it on. It discovers the probes by walking the tree of their serial numbers, copes with those that drop out, and reads their temperatures. A *roster* remembers them, and reads them round after round.
 
 Add it to a program with `stet add DIR silo/probefinder`, where DIR is this folder.
 
 ```stet
-import silo/probefinder { Serial, Temperature, Wire, find_probes, read_temperature }
+import silo/probefinder { Serial, Temperature, Wire }
+import silo/probefinder/roster { Roster }
 import silo/probefinder/simulator { Probe, Silo }
 
 fn main() {
@@ -14,31 +15,69 @@ fn main() {
     Probe { serial: Serial(42).bits, temperature: Temperature { hundredths: -150 } },
   ])
 
-  with Wire = edit silo {
-    survey = find_probes()
-    if survey.lost_contact { Console.print("Some probes may be missing, so search again.") }
-    for serial in survey.probes {
-      temperature = read_temperature(serial) catch error {
-        Console.print("{serial}: {error}")
-        continue
-      }
+  silo.schedule(700, :unplug(Serial(42).bits))  // This probe drops out in the second round.
 
-      Console.print("{serial}: {temperature}")
+  var roster = Roster()
+  for round in 1..=4 {
+    report = with Wire = edit silo { roster.run_round() }
+    Console.print("Round {round}")
+    if report.search is :failed(error) { Console.print("The search failed: {error}") }
+    for serial in report.new { Console.print("{serial} is new") }
+    for status in report.probes {
+      match status.reading {
+        :temperature(temperature) => Console.print("{status.serial}: {temperature}")
+        :failed(error) => Console.print("{status.serial}: {error}")
+      }
     }
+
+    for serial in report.lost { Console.print("{serial} is lost") }
+    for serial in report.back { Console.print("{serial} is back") }
   }
 }
 ```
 
-demo/main.stet surveys a silo in which several things go wrong. Build it with `stet build demo/main.stet -o tmp/demo`, and run `tmp/demo`.
+demo/main.stet watches a silo for a dozen rounds, in which several things go wrong. Build it with `stet build demo/main.stet -o tmp/demo`, and run `tmp/demo`.
 
 | Name | What it does |
 |-|-|
+| `Roster(saved = [], settings = Settings {})` | Makes a roster from saved serial numbers, in any order. Repeats are ignored. |
+| `roster.run_round(force_search = false)` | Searches if that's due or forced, reads every probe on the roster, and returns a `Report`. It never fails, and nothing else on a roster uses the wire. |
+| `roster.probes()` | Lists its serial numbers, in rising order. |
+| `roster.forget(serial)` | Takes a probe off, with its history. It does nothing for an unknown one. |
 | `find_probes(max_passes = 100_000, max_retries = 1000)` | Returns `probes`, in rising order, `refused`, the bits of each serial number that failed its checksum, and the warning `lost_contact`. It fails with `:shorted`, `:noisy` or `:too_many_passes`. |
 | `read_temperature(serial)` | Returns hundredths of a degree Celsius. It fails with `:no_answer`, `:bad_checksum`, `:disturbed` or `:shorted`, and is safe to try again. |
 | `Serial(id)`, `Serial.from_bits(bits)` | Make a serial number from a 48-bit id, or check a saved one's `bits`. |
 | `Wire` | The port that the driver uses. To drive another bus, provide its `reset()` and `slot(level)`. Neither may sleep or wait for a device. |
 | `Silo(probes)` | A simulated `Wire`. It counts bus time in `resets` and `slots`, each of which is one tick. |
 | `silo.schedule(after, event)` | After that many ticks, does `:unplug(bits)`, `:plug(probe)` or `:short(ticks)`. |
+
+## Rounds
+**A probe can join the roster only when a round searches.** So one that's plugged in later goes unread until the next search, which may be `interval` rounds away. To search now, call `roster.run_round(force_search: true)`.
+
+| `Settings` | Default | What it sets |
+|-|-|-|
+| `interval` | 10 | The rounds from one search to the next. At least 1. |
+| `tries` | 3 | The readings that a round may try for each probe. At least 1. |
+| `patience` | 3 | The misses in a row after which a probe is lost. At least 1. |
+| `max_passes` | 100,000 | The search's limit on passes. |
+| `max_retries` | 1,000 | The search's limit on setbacks in a row, and the readings' on shorted resets in a row. |
+
+**Searching.** A round begins with one search just when:
+- it's the roster's first, the roster is empty, or the caller forces one, or
+- the latest search was `interval` rounds ago, or
+- the previous round's search failed, or it both raised `lost_contact` and added a probe.
+
+Each probe that it finds joins the roster. A refused serial number never joins, and a failed search adds nothing. Whatever the search does, the round goes on.
+
+**Reading.** Every probe on the roster is then read, in rising order. A failed reading is repeated at once, up to `tries` in all, and the first temperature stands. A shorted reset isn't a try, and is repeated at once. The readings put up with `max_retries` of those in a row, counted apart from the search's, and any other reset starts the count over. At one more, that probe and all after it get `:shorted`, with no more bus time.
+
+**Lost and back.** A round that gives a probe no temperature is a *miss*, whatever the error. After `patience` misses in a row, the probe is *lost*. It stays on the roster, and gets just one try in each round until it gives a temperature. Then it's *back*. Any temperature clears a probe's misses, and being found by a search doesn't.
+
+| `Report` | What it holds |
+|-|-|
+| `search` | `:finished(survey)` with all that `find_probes` returned, `:failed(error)` or `:skipped`. |
+| `probes` | A `Status` for each probe on the roster, in rising order. It has the `serial`, and this round's `reading`, which is `:temperature(temperature)` or else `:failed(error)` with the last error. It also has `last_good`, the latest temperature from this round or an earlier one if there is any, `misses` in a row, and `is_lost`. |
+| `new`, `lost`, `back` | The probes that this round's search added, that became lost in this round, and that came back, each in rising order. One can be both new and lost. |
 
 ## Lost contact
 `lost_contact` tells you to search again. The search still succeeds with what it found, and the warning costs no bus time. It's true just when:
@@ -53,7 +92,7 @@ Noise that looks like one of these raises it too, as a short that looks like a f
 ## Retries
 A *setback* is a shorted reset, or a pass that's spoiled because the wire changed one of the driver's bits. Either is tried again at once, and the search keeps what it has found. It puts up with `max_retries` setbacks in a row, which may be 0, and any other pass starts the count over. At the next it fails, with `:shorted` if that one was a reset, and otherwise with `:noisy`.
 
-A spoiled pass counts toward `max_passes`, and a shorted reset doesn't. If one pass exhausts both limits, the error is `:noisy`. A reading is tried just once.
+A spoiled pass counts toward `max_passes`, and a shorted reset doesn't. If one pass exhausts both limits, the error is `:noisy`. `read_temperature` tries just once.
 
 ## The protocol
 The wire rests high, and anyone who pulls it low wins. Every exchange begins with a reset and an 8-bit command, and every field goes highest bit first. A serial number is a 48-bit id and its CRC-16/CCITT-FALSE.
@@ -67,7 +106,7 @@ The probe ends both with a *sign-off*, a high slot and then a low one, which nei
 
 The driver steers by one number, the *floor*. A pass goes to the lowest serial number that isn't below the floor, and the deepest branch that it passed over is the next floor. If its branch has died, it takes the next live one that it can reach, or else stops early and leaves that to the next pass. The driver also remembers where the last pass met forks, so that it notices when one of their branches empties.
 
-test/stress.stet finds and reads 5,000 probes in about 40 ms, and 100,000 in about a second.
+test/stress.stet finds and reads 5,000 probes in about 40 ms, and 100,000 in about a second. A round that searches takes about as long.
 
 ## What's proved
 The claims speak of the level that the driver sent in each slot, and the level that the wire had. transcript.stet says what a probe does in each slot, and shares no code with the driver or the simulator. Everything here holds for any `Wire` whose two operations return.
@@ -87,9 +126,18 @@ The claims speak of the level that the driver sent in each slot, and the level t
 - It succeeds, with the probe's own temperature, if the reset is answered, the probe stays connected and nothing else disturbs the wire.
 - If the only disturbance is one short, of any length, it gives that probe's temperature or fails, even if the probe drops out too. If the probe was never there, it fails.
 
-**Both**
+**A round**
+- It ends, never fails, and reports each probe on the roster exactly once, in rising order.
+- It takes no probe off the roster, and adds just those that its search found, which it lists as new. Forgetting takes off just that probe, and leaves the others' histories alone.
+- It searches just when the rules above say, once and within its settings' limits, and reports that search's own result or error.
+- It gives a probe a temperature just when one of this round's readings of that probe gave it, so an old one is never given as this round's.
+- It uses the wire only for its search and its readings. If no reading fails, as none does on a healthy wire with the whole roster connected, it takes exactly one for each probe.
+- A probe goes without a temperature only if it has had all its tries, or the round has met more than `max_retries` shorted resets in all.
+- Each probe's misses, its latest temperature, whether it's lost, and the lists of lost and back follow the rules above, from that probe's own history.
+
+**All three**
 - Every `Serial` has passed its checksum, and both checksums are CRC-16/CCITT-FALSE, as defined a bit at a time.
-- Nothing panics, unless a caller passes a number outside its type, such as an id of over 48 bits, or the simulator's count of resets or slots passes 2^56. Those are checked at run time.
+- Nothing panics, unless a caller passes a number outside its type, such as an id of over 48 bits or an `interval` of 0, or a probe's count of misses or the simulator's count of resets or slots passes 2^56. Those are checked at run time.
 
 The proofs stop at the port. Whatever puts a probe's exact levels on the wire is taken for that probe. So two shorts in one reading, or two probes with one serial number, can give a wrong temperature whose checksum happens to be right, and several shorts in a search can invent a serial number, which is nearly always refused.
 
@@ -98,5 +146,8 @@ The proofs stop at the port. Whatever puts a probe's exact levels on the wire is
 - `max_passes` is 100,000 by default, and a search finds that many probes. `max_retries` is 1,000 by default.
 - The exact rule for `lost_contact`, beyond the cases above, such as the warning for a branch that only some probes have left. It's compared with a plain version that sees only the wire.
 - One short during a search invents no probe, even if a probe drops out too. A pass in which a 0 didn't get through costs one more pass.
+- With at least two tries, one short of at most `max_retries` ticks costs no connected probe on the roster its temperature, unless it was already lost. That's tried at every tick of a small silo's round, with shorts of several lengths.
+- The rest of a round's rules for reading: their order, that a probe gets no more than its tries, which error it's left with, that shorted resets count only in a row, and that giving up on them costs no more bus time. Whole seasons are compared with a plain version, report by report and in bus time.
+- The defaults for `interval`, `tries` and `patience`.
 - Which error a failed reading gives, such as `:no_answer` for a probe that drops out at any tick.
 - Up to three wrong bits in a serial number or a reading are caught. Like any 16-bit checksum, it passes about one in 65,536 messages that are garbled at random.
