@@ -1,9 +1,11 @@
 # Notes
 
 ## Open questions
-None.
+- It shouldn't matter to a search for a batch if another batch's branch empties. But suppose that the wire has none of the batch, and the only probes that are answering the pass drop out before it has made sure of that. The driver can't tell this from a cable that dropped out and hid the batch, so it keeps rule 7 and warns. Is that warning acceptable? Avoiding it would take a second reset, or an exception to rule 7.
 
 ## Rules that must always hold
+In a search for a batch, the probes that rules 1, 6, 7 and 8 count are that batch's.
+
 1. Every probe that stays connected throughout a search is reported, however many others vanish.
 2. No probe is reported twice.
 3. A serial number or a reading that fails its checksum is refused.
@@ -17,12 +19,15 @@ None.
 11. An old temperature is never given as this round's.
 12. On a healthy wire with the whole roster connected, a round costs one reading per probe, plus just the search's own cost if it searches.
 13. With at least two tries, one short of at most `max_retries` ticks costs no connected probe on the roster its temperature, unless it was already lost.
+14. A search for a batch never reports a serial number outside it, whatever the wire does. So only that batch's probes can join a roster that has one.
+15. On a healthy wire that has none of the batch, a search gives two empty lists and no warning, for at most one pass.
 
 ## Other rules
 - A shorted reset doesn't count as answered, so silence after only those is an empty wire.
 - The wire can spoil a pass by changing a bit that the driver sent either way. A reading fails with `:disturbed` instead.
 - Every fork that a pass went by counts as left for later, and not just the deepest. So with ids 0, 1 and 2, and 2 unplugged at tick 203, the search warns.
 - The forks that a spoiled pass saw are forgotten, since they may be noise. A branch that it had found empty still raises `lost_contact`.
+- A spoiled pass doesn't show that a batch is there either. So if the first pass is spoiled, and the next finds none of the batch, there's no warning.
 - A probe that is plugged in, or back in, during a search may be reported or not.
 - A probe that was found and then dropped out stays in the search's result.
 - A probe with a damaged serial number costs a pass like any other, and can't be read.
