@@ -16,6 +16,7 @@ import ./walk { are_real_forks, is_occupied }
 
 pub type Serial = serial.Serial
 pub type ProbeId = serial.ProbeId
+pub type Batch = serial.Batch
 pub type Temperature = reading.Temperature
 
 // What the wire did after a reset pulse.

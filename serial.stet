@@ -4,6 +4,9 @@ import ./checksum { crc16, standard_crc16 }
 
 pub type ProbeId = u64 where it < 1 << 48
 
+// The factory batch that a probe came from, which is the highest 16 bits of its id.
+pub type Batch = u16
+
 // Only this module can make one, so every Serial has passed its checksum.
 pub type Serial { pub readonly bits: u64 }
   claim has_right_checksum(@bits)
@@ -30,6 +33,12 @@ pub fn Serial.from_bits(bits: u64) -> Serial? {
 }
 
 pub fn Serial.id(self) -> ProbeId { @bits >> 16 }
+
+pub fn Serial.batch(self) -> Batch {
+  claim result == @id() / 4_294_967_296
+
+  u16(@bits >> 48)
+}
 
 Serial is Shown {
   fn text(self) -> Text { "{@id().hex(12)}-{u16.wrap(@bits).hex(4)}" }

@@ -5,6 +5,19 @@ test "a serial number reads back from its bits" (id: ProbeId) {
   expect Serial(id).id() == id
 }
 
+test "a serial number's batch is the highest 16 bits of its id" {
+  (batch, number) = each<(Batch, u64)>(
+    (0, 0),
+    (0, 4_294_967_295),
+    (1, 0),
+    (65_534, 4_294_967_295),
+    (65_535, 0),
+    (65_535, 4_294_967_295),
+  )
+
+  expect Serial(u64(batch) * 4_294_967_296 + number).batch() == batch
+}
+
 test "neither a silent wire nor a shorted one reads as a serial number" {
   expect Serial.from_bits(u64.max_value()) is none
   expect Serial.from_bits(0) is none
