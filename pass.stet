@@ -1,8 +1,8 @@
 // One pass of a search, from its command to the bottom of the tree.
 
 import ./link { Disturbed, Exchange }
-import ./probefinder { Wire }
-import ./protocol { command_size, search_command, serial_size }
+import ./probefinder { Batch, Wire }
+import ./protocol { bits_below_batch, command_size, has_bit, search_command, serial_size }
 import ./transcript {
   Slot, has_only, is_connected, is_connected_until_outage, is_healthy_pass, is_heard, is_listening,
   is_spoiled, is_whole_pass, wire_slots,
@@ -53,8 +53,9 @@ pub spec fn disturbed_passes(serials: [u64]) -> Int {
   run.calls.count(call => call.result is some(pass) and not has_only(serials, pass.slots))
 }
 
-// Looks for the lowest serial number that isn't below the floor. The wire has just been reset.
-pub fn run(floor: u64, forks: u64) -> Pass {
+// Looks for the lowest serial number that isn't below the floor, and is in the batch if there is
+// one. The wire has just been reset.
+pub fn run(floor: u64, forks: u64, batch: Batch?) -> Pass {
   claim result.slots == wire_slots() and result.slots.size <= 202
   claim never uses Wire.reset
   claim if succeeds and result.bits is not none {
@@ -118,9 +119,21 @@ pub fn run(floor: u64, forks: u64) -> Pass {
     exchange.send(search_command, command_size)
     proof transcript.after_command(exchange.slots)
 
-    var walk = Walk(floor)
+    var walk = Walk(floor, 0), undecided = serial_size
+    if batch is some(wanted) {
+      start = u64(wanted) << bits_below_batch
+      if enter_batch(edit exchange, start) is some(branches) {
+        // The floor only rises once a pass has left one of the batch's branches for later.
+        lost_contact = floor > 0 or not hears_other_batch(edit exchange, branches)
+        return Pass { bits: none, next_floor: none, forks: 0, lost_contact, slots: exchange.slots }
+      }
+
+      walk = Walk(floor, start)
+      undecided = bits_below_batch
+    }
+
     proof first_branch_is_the_whole_tree()
-    for place in reverse 0..serial_size {
+    for place in reverse 0..undecided {
       invariant exchange.slots == wire_slots() and exchange.slots.size == 200 - 3 * place
       invariant not is_spoiled(exchange.slots)
       invariant walk.floor == floor and walk.is_in_order(place)
@@ -193,6 +206,30 @@ pub fn run(floor: u64, forks: u64) -> Pass {
       slots: exchange.slots,
     }
   }
+}
+
+// Silences the other batches, by choosing the bits that lead to this one's first serial number.
+// Returns none if it got there, and otherwise the answers at the place where no probe had its bit.
+fn enter_batch(edit exchange: Exchange, start: u64) -> Branches? fails Disturbed {
+  for place in reverse bits_below_batch..serial_size {
+    bit = has_bit(start, place)
+    branches = read_branches(edit exchange)
+    if not (if bit { branches.one } else { branches.zero }) { return branches }
+    exchange.send_bit(bit)
+  }
+
+  none
+}
+
+// Whether another batch's probe was still answering after the slot that the batch left high. If
+// not, the whole cable may have dropped out, and that slot shows nothing.
+fn hears_other_batch(edit exchange: Exchange, branches: Branches) -> Bool fails Disturbed {
+  if not branches.zero { return branches.one }
+
+  // The zeros answered first, so they have to answer again.
+  exchange.send_bit(false)
+  next = read_branches(edit exchange)
+  next.zero or next.one
 }
 
 // Each probe sends its bit and then the complement, so a 0 pulls the first slot low, and a 1 the

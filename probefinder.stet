@@ -68,9 +68,13 @@ pub const default_max_retries = 1000
 //
 // A shorted reset or a spoiled pass is a setback, and is tried again. The search fails if it meets
 // more than max_retries of them in a row.
+//
+// With a batch, it finds only that batch's probes, and the others cost no passes. A healthy wire
+// that has none of them takes one pass, and raises no warning.
 pub fn find_probes(
   max_passes: Size = default_max_passes,
   max_retries: Size = default_max_retries,
+  batch: Batch? = none,
 ) -> Survey fails SearchError uses Wire {
   claim terminates
   claim Wire.reset.calls.size - shorted_resets() <= max_passes
@@ -204,7 +208,7 @@ pub fn find_probes(
       }
     }
 
-    outcome = pass.run(floor, forks)
+    outcome = pass.run(floor, forks, batch)
     if outcome.lost_contact { survey.lost_contact = true }
     if outcome.is_spoiled {
       retries_left = Size.of(retries_left - 1) else fail SearchError.noisy

@@ -7,6 +7,9 @@ pub const command_size = 8
 pub const serial_size = 64
 pub const reading_size = 34
 
+// How many of a serial number's bits follow those that name its batch.
+pub const bits_below_batch = 48
+
 // Every field is sent from its highest bit to its lowest, so the search meets serial numbers in
 // numerical order. A bit's place counts from the lowest.
 pub type Place = Int where 0 <= it < 64

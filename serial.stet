@@ -1,6 +1,7 @@
 // A probe's serial number: 48 bits that identify it, and then their 16-bit checksum.
 
 import ./checksum { crc16, standard_crc16 }
+import ./protocol { bits_below_batch }
 
 pub type ProbeId = u64 where it < 1 << 48
 
@@ -37,7 +38,7 @@ pub fn Serial.id(self) -> ProbeId { @bits >> 16 }
 pub fn Serial.batch(self) -> Batch {
   claim result == @id() / 4_294_967_296
 
-  u16(@bits >> 48)
+  u16(@bits >> bits_below_batch)
 }
 
 Serial is Shown {

@@ -30,7 +30,8 @@ pub type Walk {
   pub readonly forks: u64 = 0,
 }
 
-pub fn Walk.new(floor: u64) -> Walk { Walk { floor } }
+// The walk stays under the bits of `path` that were chosen before it began.
+pub fn Walk.new(floor: u64, path: u64) -> Walk { Walk { floor, path } }
 
 // Whether the probe with this serial number is among those that answered at this place.
 pub spec fn Branches.include(self, bits: u64, place: Place) -> Bool {

@@ -1,4 +1,4 @@
-import probefinder { ProbeId, Serial, Survey, Temperature }
+import probefinder { Batch, ProbeId, Serial, Survey, Temperature }
 import probefinder/simulator { Event, Probe, Silo }
 
 // Neighboring probes get very different temperatures.
@@ -9,6 +9,12 @@ pub fn probe(id: ProbeId) -> Probe {
 pub fn silo_of(ids: [ProbeId]) -> Silo { Silo(ids.map(id => probe(id))) }
 
 pub fn ids_up_to(last: ProbeId) -> List<ProbeId> { List.filled_by(Int(last), at => u64(at + 1)) }
+
+pub fn batch_ids(batch: Batch, numbers: [u64]) -> List<ProbeId> {
+  numbers.map(number => batch_id(batch, number))
+}
+
+pub fn batch_id(batch: Batch, number: u64) -> ProbeId { u64(batch) * 4_294_967_296 + number }
 
 pub fn serials(ids: [ProbeId]) -> List<Serial> { ids.map(id => Serial(id)) }
 
