@@ -44,6 +44,21 @@ test "a batch that isn't wired up is no fault, and takes one pass" {
   }
 }
 
+test "any batch on a healthy wire takes one pass for each of its probes" (ids: List<ProbeId>) {
+  with Wire = silo_of(ids) {
+    // Each probe's batch, and those that differ from it by one bit.
+    for id in ids.first_items(4) {
+      for place in 0..=16 {
+        batch = Serial(id).batch() ^ u16.wrap(u64(1) << place)
+        members = Set.of(ids).keys().filter(other => other / 4_294_967_296 == batch).sorted()
+        resets = Wire.resets
+        expect find_probes(batch: batch) == survey_of(members)
+        expect Wire.resets - resets == max(members.size, 1)
+      }
+    }
+  }
+}
+
 test "an empty wire has none of a batch" with Wire = Silo([]) {
   expect find_probes(batch: 2) == Survey {}
   expect (Wire.resets, Wire.slots) == (1, 0)

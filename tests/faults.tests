@@ -3,7 +3,7 @@
 import probefinder { Presence, ProbeId, Serial, Survey, Wire, find_probes }
 import random
 import probefinder/simulator { Silo }
-import ./helpers { Mishap, Spot, ids_in, probe, silo_of }
+import ./helpers { Mishap, Spot, batch_id, batch_ids, batches_near_spots, ids_in, probe, silo_of }
 
 // A reset, the command, three slots for each bit, and the sign-off.
 const ticks_per_pass = 1 + 8 + 3 * 64 + 2
@@ -120,6 +120,36 @@ test "no mix of mishaps hides a steady probe" (mishaps: List<Mishap>) {
     }
 
     expect_survivors(survey, steady.map(spot => spot.id), unplugged.map(spot => spot.id))
+  }
+}
+
+test "no mix of mishaps hides a steady probe of a batch, or adds another's" (
+  mishaps: List<Mishap>,
+) {
+  for batch in batches_near_spots {
+    members = Spot.all.filter(spot => Serial(spot.id).batch() == batch)
+    steady = members.filter(spot => not is_unplugged(spot, mishaps))
+    with Wire = silo_of(Spot.all.map(spot => spot.id)) {
+      for mishap in mishaps {
+        Wire.schedule(mishap.tick % (5 * ticks_per_pass), mishap.event())
+      }
+
+      survey = find_probes(max_retries: 5 * ticks_per_pass + 255, batch: batch)
+      expect_survivors(survey, steady.map(spot => spot.id), members.map(spot => spot.id))
+      expect survey.refused.all(bits => bits >> 48 == batch)
+    }
+  }
+}
+
+test "a short of max_retries ticks doesn't hide a probe of a batch, or invent one" {
+  ticks = each(1, 2, 3, 20, 190)
+  ids = each<List<ProbeId>>([], batch_ids(2, [1, 2]))
+  for tick in 0..=2 * ticks_per_pass {
+    with Wire = silo_of(ids + [batch_id(1, 1), batch_id(3, 1)]) {
+      Wire.schedule(tick, :short(ticks))
+      survey = find_probes(max_retries: ticks, batch: 2)
+      expect ids_in(survey) == ids and survey.refused.is_empty()
+    }
   }
 }
 

@@ -36,6 +36,9 @@ pub table Spot | id: ProbeId {
   h            | 0xffff_ffff_ffff
 }
 
+// The spots' three batches, and empty ones that part from them early or late, by a 0 or by a 1.
+pub const batches_near_spots: List<Batch> = [0, 1, 0x4000, 0x8000, 0x8001, 0xc000, 0xfffe, 0xffff]
+
 pub type Tick = Int where 0 <= it < 1700
 pub type Trouble = unplug(Spot) | plug(Spot) | short(u8)
 pub data Mishap { tick: Tick, trouble: Trouble }

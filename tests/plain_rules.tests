@@ -1,10 +1,10 @@
 // Compares the driver's warning and its limits with a slow and plain reading of the rules, which
 // sees only the wire, and keeps a list of the branches that were left for later.
 
-import probefinder { Presence, SearchError, Wire, find_probes }
+import probefinder { Batch, Presence, SearchError, Wire, find_probes }
 import random
-import probefinder/simulator { Silo }
-import ./helpers { Mishap, Spot, probe, silo_of }
+import probefinder/simulator { Event, Silo }
+import ./helpers { Mishap, Spot, batches_near_spots, probe, silo_of }
 
 // A reset, and for each slot after it, the level that was sent and the level that the wire had.
 data Round { presence: Presence, sent: List<Bool> = [], levels: List<Bool> = [] }
@@ -38,7 +38,18 @@ fn Round.is_spoiled(self) -> Bool {
 
 fn leads_to(start: [Bool], path: [Bool]) -> Bool { path.first_items(start.size) == start }
 
-fn has_lost_contact(rounds: [Round]) -> Bool {
+// Whether no probe answered with one of the batch's bits, and the wire then showed that the cable
+// was still there.
+fn Round.shows_none_of(self, batch: Batch) -> Bool {
+  for depth in 0..16 {
+    at = 8 + 3 * depth + Int((batch >> (15 - depth)) & 1)
+    if @levels.get(at) == true { return @levels[at..] != @sent[at..] }
+  }
+
+  false
+}
+
+fn has_lost_contact(rounds: [Round], batch: Batch?) -> Bool {
   // A branch is the bits that lead to it.
   var waiting = List<List<Bool>>()
   for count, round in rounds {
@@ -55,11 +66,13 @@ fn has_lost_contact(rounds: [Round]) -> Bool {
       }
 
       choice = round.sent.get(at + 2) else break
-      if not choice and not round.levels[at + 1] { left.push(path + [true]) }
+      is_other_batch = batch is not none and path.size < 16
+      if not choice and not round.levels[at + 1] and not is_other_batch { left.push(path + [true]) }
       path.push(choice)
     }
 
     if round.is_spoiled() { continue }
+    if batch is some(wanted) and round.shows_none_of(wanted) { continue }
     if round.levels.size < 202 or round.levels[201] { return true }
     waiting = waiting.filter(branch => not leads_to(branch, path)) + left
   }
@@ -81,9 +94,9 @@ fn setback_error(rounds: [Round], max_retries: Size) -> SearchError? {
   none
 }
 
-fn expect_plain_rules(silo: Silo, max_passes: Size, max_retries: Size) {
+fn expect_plain_rules(silo: Silo, max_passes: Size, max_retries: Size, batch: Batch?) {
   with Wire = Tap { silo } {
-    survey = find_probes(max_passes, max_retries) catch error {
+    survey = find_probes(max_passes, max_retries, batch) catch error {
       passes = Wire.rounds.count(round => round.presence == :present)
       expect error == (setback_error(Wire.rounds, max_retries) else :too_many_passes(max_passes))
       expect if error is :too_many_passes(_) { passes == max_passes } else { passes <= max_passes }
@@ -91,14 +104,15 @@ fn expect_plain_rules(silo: Silo, max_passes: Size, max_retries: Size) {
     }
 
     expect setback_error(Wire.rounds, max_retries) is none
-    expect survey.lost_contact == has_lost_contact(Wire.rounds)
+    expect survey.lost_contact == has_lost_contact(Wire.rounds, batch)
   }
 }
 
 test "any mix of mishaps follows the plain rules" (mishaps: List<Mishap>, max_retries: u8) {
   var silo = silo_of(Spot.all.map(spot => spot.id))
   for mishap in mishaps { silo.schedule(mishap.tick, mishap.event()) }
-  expect_plain_rules(silo, 100, max_retries)
+  expect_plain_rules(silo, 100, max_retries, none)
+  for batch in batches_near_spots { expect_plain_rules(silo, 100, max_retries, batch) }
 }
 
 // Mishaps at arbitrary ticks nearly always raise the warning, so these are few, and often fall
@@ -116,6 +130,20 @@ test "a few dropouts and glitches follow the plain rules" (seed: u64) {
     }
 
     for _ in 0..rng.below(3) { silo.schedule(rng.below(600), :short(1 + rng.below(4))) }
-    expect_plain_rules(silo, rng.below(16), rng.below(4))
+    expect_plain_rules(silo, rng.below(16), rng.below(4), none)
+    batch = batches_near_spots[rng.below(batches_near_spots.size)]
+    expect_plain_rules(silo, rng.below(16), rng.below(4), batch)
+  }
+}
+
+test "a dropout or a glitch on the way to a batch follows the plain rules" {
+  ids = Spot.all.filter(spot => spot is :a | :f | :h and each(false, true)).map(spot => spot.id)
+  batch = each(batches_near_spots)
+  for tick in 0..64 {
+    for event in ids.map(id => Event.unplug(probe(id).serial)) + [Event.short(1), :short(3)] {
+      var silo = silo_of(ids)
+      silo.schedule(tick, event)
+      expect_plain_rules(silo, 100, 1, batch)
+    }
   }
 }

@@ -2,7 +2,7 @@
 
 import probefinder { Presence, Serial, Survey, Wire, find_probes, read_temperature }
 import probefinder/simulator { Silo }
-import ./helpers { Spot, probe, silo_of }
+import ./helpers { Spot, batch_id, probe, silo_of }
 
 // The driver can't pull this wire low in one slot. `lost_a_zero` says whether it tried to.
 type Weak { silo: Silo, weak_slot: Int, lost_a_zero: Bool = false }
@@ -24,6 +24,15 @@ test "a pass in which a 0 didn't get through is run again" {
     with Wire = Weak { silo: silo_of([0, 1, Spot.h.id]), weak_slot } {
       expect find_probes() == Survey { probes: [Serial(0), Serial(1), Serial(Spot.h.id)] }
       expect Wire.silo.resets == 3 + Int(Wire.lost_a_zero)
+    }
+  }
+}
+
+test "a pass for a missing batch in which a 0 didn't get through is run again" {
+  for weak_slot in 0..202 {
+    with Wire = Weak { silo: silo_of([batch_id(1, 1)]), weak_slot } {
+      expect find_probes(batch: 2) == Survey {}
+      expect Wire.silo.resets == 1 + Int(Wire.lost_a_zero)
     }
   }
 }
