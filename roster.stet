@@ -5,7 +5,7 @@ pub module
 must only panic explicitly
 
 import ./probefinder {
-  ReadError, SearchError, Serial, Survey, Temperature, Wire, default_max_passes,
+  Batch, ReadError, SearchError, Serial, Survey, Temperature, Wire, default_max_passes,
   default_max_retries, find_probes, read_temperature, shorted_resets,
 }
 
@@ -24,6 +24,9 @@ pub data Settings {
   // The search's limits. The readings put up with max_retries shorted resets in a row too.
   max_passes: Size = default_max_passes,
   max_retries: Size = default_max_retries,
+
+  // Every search is for this batch, so no other's probes can join. Saved ones may be of any batch.
+  batch: Batch? = none,
 }
 
 pub type Search = skipped | finished(Survey) | failed(SearchError)
@@ -185,8 +188,10 @@ spec fn Roster.wait_after(self, search: Search, new: [Serial]) -> Int {
 spec fn Search.is_as_run(self, settings: Settings) -> Bool {
   match self {
     :skipped => find_probes never called
-    :finished(survey) => find_probes(settings.max_passes, settings.max_retries) returned survey
-    :failed(error) => find_probes(settings.max_passes, settings.max_retries) failed error
+    :finished(survey) =>
+      find_probes(settings.max_passes, settings.max_retries, settings.batch) returned survey
+    :failed(error) =>
+      find_probes(settings.max_passes, settings.max_retries, settings.batch) failed error
   }
 }
 
@@ -260,7 +265,7 @@ fn Roster.search_if_due(edit self, is_forced: Bool) -> (Search, List<Serial>) {
     return (:skipped, [])
   }
 
-  survey = find_probes(@settings.max_passes, @settings.max_retries) catch error {
+  survey = find_probes(@settings.max_passes, @settings.max_retries, @settings.batch) catch error {
     @rounds_before_search = 0
     return (:failed(error), [])
   }

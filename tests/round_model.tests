@@ -1,11 +1,11 @@
 // Compares a roster with a slow and plain reading of the rules, which works everything out from its
 // whole history. Each has its own silo, and the same things happen to both.
 
-import probefinder { ProbeId, Serial, Wire, find_probes, read_temperature }
+import probefinder { Batch, ProbeId, Serial, Wire, find_probes, read_temperature }
 import random
 import probefinder/roster { Reading, Report, Search, Settings, Status }
 import probefinder/simulator { Event, Probe }
-import ./helpers { Mishap, Spot, serials }
+import ./helpers { Mishap, Spot, batch_id, batch_ids, serials }
 import ./site { Site, grain_probe }
 
 type Model {
@@ -35,7 +35,9 @@ fn Model.is_lost(self, id: ProbeId) -> Bool { @misses(id) >= @settings.patience 
 fn Model.run_round(edit self, is_asked: Bool) -> Report {
   var search = Search.skipped
   if is_asked or @is_search_due() {
-    search = Search.finished(find_probes(@settings.max_passes, @settings.max_retries)) catch error {
+    search = Search.finished(
+      find_probes(@settings.max_passes, @settings.max_retries, @settings.batch)
+    ) catch error {
       Search.failed(error)
     }
   }
@@ -125,8 +127,14 @@ test "any mix of mishaps follows the plain rules" (
   expect_agreement(ids, saved.map(spot => spot.id), Settings { max_retries }, steps)
 }
 
+test "a long season follows the plain rules" (seed: u64) { run_season(seed, [0, 1, 2, 3], none) }
+
+test "a long season on a shared wire follows the plain rules" (seed: u64) {
+  run_season(seed, [batch_id(1, 1)] + batch_ids(2, [1, 2]) + [batch_id(3, 1)], 2)
+}
+
 // The probes and the limits are small, so that each limit is often reached.
-test "a long season follows the plain rules" (seed: u64) {
+fn run_season(seed: u64, ids: [ProbeId], batch: Batch?) {
   var rng = random.new(seed)
   settings = Settings {
     interval: 1 + rng.below(5),
@@ -134,9 +142,9 @@ test "a long season follows the plain rules" (seed: u64) {
     patience: 1 + rng.below(3),
     max_passes: rng.below(10),
     max_retries: rng.below(4),
+    batch,
   }
 
-  ids: List<ProbeId> = [0, 1, 2, 3]
   steps = List.filled_by(80, _ => random_step(ids[rng.below(ids.size)], edit rng))
   plugged = ids.filter(_ => rng.chance(0.7))
   expect_agreement(plugged, ids.filter(_ => rng.chance(0.3)), settings, steps)

@@ -3,7 +3,7 @@
 import probefinder { ProbeId, Serial, Survey }
 import probefinder/roster { Report, Settings }
 import probefinder/simulator { Probe }
-import ./helpers { ids_up_to, serials, survey_of }
+import ./helpers { batch_id, batch_ids, ids_up_to, serials, survey_of }
 import ./site { Site, all_read, quiet_round }
 
 // The report of a round whose search found these probes, which are the whole roster.
@@ -117,4 +117,34 @@ test "new probes take their places among the saved ones" {
   expect site.roster.probes() == serials(ids_up_to(5))
 }
 
+test "only its batch's probes join a roster, and a saved one of another batch is still read" {
+  saved = [batch_id(1, 1)]
+  two = batch_ids(2, [1, 2])
+  var site = Site(batch_ids(1, [1, 2]) + two + [batch_id(3, 1)], saved, Settings { batch: 2 })
+  expect site.run_round()
+    == Report { ..searched_round(two, new: two), probes: all_read(saved + two) }
+  expect site.cost == (5, 728)
+
+  site.plug(batch_id(2, 3))
+  site.plug(batch_id(3, 2))
+  expect site.run_round() == quiet_round(saved + two)
+  expect site.cost == (3, 324)
+
+  three = batch_ids(2, [1, 2, 3])
+  expect site.run_round(force_search: true)
+    == Report { ..searched_round(three, new: [batch_id(2, 3)]), probes: all_read(saved + three) }
+  expect site.cost == (7, 1038)
+}
+
+test "an empty roster searches every round until its batch is wired up" {
+  var site = Site([batch_id(1, 1)], settings: Settings { batch: 2 })
+  for _ in 1..=2 { expect site.run_round() == searched_round([], new: []) }
+
+  ids = [batch_id(2, 1)]
+  site.plug(ids[0])
+  expect site.run_round() == searched_round(ids, new: ids)
+  expect site.run_round() == quiet_round(ids)
+}
+
+expect Settings {}.batch is none
 expect (Settings {}.max_passes, Settings {}.max_retries) == (100_000, 1000)
