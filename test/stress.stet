@@ -1,8 +1,9 @@
 // Finds and reads thousands of probes, first on a healthy wire and then while half of them drop
-// out, and then watches them with a roster. The number of probes is an optional argument. Without
-// it, this tries a few thousand, and then as many as a search allows by default.
+// out, then watches them with a roster, and then finds them as one batch among three. The number of
+// probes is an optional argument. Without it, this tries a few thousand, and then as many as a
+// search allows by default.
 
-import probefinder { Serial, Temperature, Wire, find_probes, read_temperature }
+import probefinder { Serial, Survey, Temperature, Wire, find_probes, read_temperature }
 import random
 import probefinder/roster { Reading, Roster, Settings }
 import probefinder/simulator { Probe, Silo }
@@ -98,6 +99,28 @@ fn run_rounds(probes: [Probe]) {
   Console.print("roster: forgot them all in {Clock.monotonic() - forgetting}")
 }
 
+// Batches 1, 2 and 3 each have this many probes, and batch 4 has just one.
+fn run_batches(count: Size) {
+  var probes: List<Probe> = [Probe { serial: Serial(4 << 32).bits }]
+  for batch in 1..=3 {
+    for number in 0..count {
+      probes.push(Probe { serial: Serial(u64((batch << 32) + number)).bits })
+    }
+  }
+
+  var silo = Silo(probes)
+  start = Clock.monotonic()
+  for (batch, size) in [(2, count), (4, 1), (5, 0)] {
+    resets = silo.resets
+    survey = with Wire = edit silo { find_probes(batch: u16(batch)) }
+    expected = List.filled_by(size, number => Serial(u64((batch << 32) + number)))
+    check(survey == Survey { probes: expected }, "just the batch is found")
+    check(silo.resets - resets == max(size, 1), "one pass per probe of the batch")
+  }
+
+  Console.print("batches: found {count} among {probes.size} in {Clock.monotonic() - start}")
+}
+
 fn main() {
   counts: List<Size> = match Env.args() {
     [] => [5000, 100_000]
@@ -111,5 +134,6 @@ fn main() {
     run_healthy(probes)
     run_with_dropouts(probes, edit rng)
     run_rounds(probes)
+    run_batches(count)
   }
 }
