@@ -4,12 +4,12 @@ import ./link { Disturbed, Exchange }
 import ./probefinder { Batch, Wire }
 import ./protocol { bits_below_batch, command_size, has_bit, search_command, serial_size }
 import ./transcript {
-  Slot, has_only, is_connected, is_connected_until_outage, is_healthy_pass, is_heard, is_listening,
-  is_spoiled, is_whole_pass, wire_slots,
+  Slot, has_only, is_connected, is_connected_until_outage, is_healthy_pass, is_heard, is_in_batch,
+  is_listening, is_spoiled, is_whole_pass, search_role, wire_slots,
 }
 import ./walk {
   Branches, Walk, are_real_forks, branch_end, first_branch_is_the_whole_tree,
-  forks_lead_to_next_floor, forks_stay_real, is_all_there, is_progress,
+  forks_lead_to_next_floor, forks_stay_real, is_all_there, is_occupied, is_progress, way_to_batch,
 }
 
 pub data Pass {
@@ -33,7 +33,14 @@ pub spec fn stayed_connected(serial: u64) -> Bool {
   every run(_) returned pass { is_connected(serial, pass.slots) }
 }
 
-// The same, except that the whole cable may have dropped out during any of them.
+// Whether each of these probes that's in the batch was.
+pub spec fn batch_stayed_connected(serials: [u64], batch: Batch?) -> Bool {
+  every serial in serials {
+    if is_in_batch(serial, batch) { stayed_connected(serial) }
+  }
+}
+
+// Like stayed_connected, except that the whole cable may have dropped out during any pass.
 pub spec fn stayed_until_outage(serial: u64) -> Bool {
   every run(_) returned pass { is_connected_until_outage(serial, pass.slots) }
 }
@@ -56,6 +63,8 @@ pub spec fn disturbed_passes(serials: [u64]) -> Int {
 // Looks for the lowest serial number that isn't below the floor, and is in the batch if there is
 // one. The wire has just been reset.
 pub fn run(floor: u64, forks: u64, batch: Batch?) -> Pass {
+  proved require floor == 0 or is_in_batch(floor, batch)
+
   claim result.slots == wire_slots() and result.slots.size <= 202
   claim never uses Wire.reset
   claim if succeeds and result.bits is not none {
@@ -75,21 +84,29 @@ pub fn run(floor: u64, forks: u64, batch: Batch?) -> Pass {
     if is_whole_pass(serial, result.slots) { result.bits == serial }
   }
 
-  claim if result.bits is some(bits) { floor <= bits }
+  claim if result.bits is some(bits) { floor <= bits and is_in_batch(bits, batch) }
   claim if result.next_floor is some(next) {
-    floor <= next and (if result.bits is some(bits) { bits < next } else { true })
+    floor <= next
+      and (next == 0 or is_in_batch(next, batch))
+      and (if result.bits is some(bits) { bits < next } else { true })
   }
 
-  // A connected probe is either reached or left for a later pass.
+  // A connected probe of the batch is either reached or left for a later pass.
   claim every serial: u64 {
-    if floor <= serial and is_connected(serial, result.slots) {
+    if is_in_batch(serial, batch) and floor <= serial and is_connected(serial, result.slots) {
       result.bits == serial or (result.next_floor is some(next) and next <= serial)
     }
   }
 
-  // A pass that hears no serial number warns, unless it's to be run again. One that hears the
-  // sign-off met no outage.
-  claim result.bits is not none or result.is_spoiled or result.lost_contact
+  // A pass that hears no serial number warns, unless it's to be run again, or it's the first, and
+  // no outage can explain why the batch wasn't there. One that hears the sign-off met no outage.
+  claim result.bits is not none
+    or result.is_spoiled
+    or result.lost_contact
+    or (batch is not none and floor == 0 and result.next_floor is none and every serial: u64 {
+      if is_in_batch(serial, batch) { not is_connected_until_outage(serial, result.slots) }
+    })
+
   claim every serial: u64 {
     if result.bits is not none and is_connected_until_outage(serial, result.slots) {
       is_connected(serial, result.slots)
@@ -103,13 +120,24 @@ pub fn run(floor: u64, forks: u64, batch: Batch?) -> Pass {
 
   claim every serials: List<u64> {
     if has_only(serials, result.slots) and result.next_floor is some(next) {
-      is_progress(serials, floor, next) and are_real_forks(serials, next, result.forks)
+      is_progress(serials, batch, floor, next) and are_real_forks(serials, next, result.forks)
     }
   }
 
-  // If they're all still connected, it doesn't warn.
+  // If the batch's are all still connected, it reaches one and doesn't warn.
   claim every serials: List<u64> {
-    if is_healthy_pass(serials, result.slots) and is_all_there(serials, floor, forks) {
+    if is_healthy_pass(serials, batch, result.slots)
+        and is_all_there(serials, batch, floor, forks) {
+      result.bits is not none and not result.lost_contact
+    }
+  }
+
+  // Nor does the first pass warn if there are only other batches, and they're all still connected.
+  claim every serials: List<u64> {
+    if floor == 0
+        and serials.size > 0
+        and not is_occupied(serials, batch, 0)
+        and is_healthy_pass(serials, none, result.slots) {
       not result.lost_contact
     }
   }
@@ -118,6 +146,7 @@ pub fn run(floor: u64, forks: u64, batch: Batch?) -> Pass {
   {
     exchange.send(search_command, command_size)
     proof transcript.after_command(exchange.slots)
+    proof first_branch_is_the_whole_tree(batch)
 
     var walk = Walk(floor, 0), undecided = serial_size
     if batch is some(wanted) {
@@ -132,11 +161,20 @@ pub fn run(floor: u64, forks: u64, batch: Batch?) -> Pass {
       undecided = bits_below_batch
     }
 
-    proof first_branch_is_the_whole_tree()
     for place in reverse 0..undecided {
       invariant exchange.slots == wire_slots() and exchange.slots.size == 200 - 3 * place
       invariant not is_spoiled(exchange.slots)
       invariant walk.floor == floor and walk.is_in_order(place)
+      invariant every serial: u64 {
+        if walk.leads_to(serial, place) { is_in_batch(serial, batch) }
+      }
+
+      invariant is_in_batch(walk.path, batch)
+      invariant if walk.next_floor is some(next) { is_in_batch(next, batch) }
+      invariant every serials: List<u64> {
+        if has_only(serials, exchange.slots) and serials.size > 0 { is_occupied(serials, batch, 0) }
+      }
+
       invariant every serial: u64 {
         is_listening(serial, exchange.slots) == walk.leads_to(serial, place)
       }
@@ -146,14 +184,14 @@ pub fn run(floor: u64, forks: u64, batch: Batch?) -> Pass {
       }
 
       invariant every serial: u64 {
-        if floor <= serial and is_connected(serial, exchange.slots) {
+        if is_in_batch(serial, batch) and floor <= serial and is_connected(serial, exchange.slots) {
           walk.leads_to(serial, place) or walk.defers(serial)
         }
       }
 
       invariant every serials: List<u64> {
         if has_only(serials, exchange.slots) and walk.next_floor is some(next) {
-          is_progress(serials, floor, next)
+          is_progress(serials, batch, floor, next)
         }
       }
 
@@ -163,7 +201,8 @@ pub fn run(floor: u64, forks: u64, batch: Batch?) -> Pass {
       }
 
       invariant every serials: List<u64> {
-        if is_healthy_pass(serials, exchange.slots) and is_all_there(serials, floor, forks) {
+        if is_healthy_pass(serials, batch, exchange.slots)
+            and is_all_there(serials, batch, floor, forks) {
           not missed_branch and any serial in serials {
             floor <= serial <= branch_end(floor) and walk.leads_to(serial, place)
           }
@@ -211,7 +250,61 @@ pub fn run(floor: u64, forks: u64, batch: Batch?) -> Pass {
 // Silences the other batches, by choosing the bits that lead to this one's first serial number.
 // Returns none if it got there, and otherwise the answers at the place where no probe had its bit.
 fn enter_batch(edit exchange: Exchange, start: u64) -> Branches? fails Disturbed {
+  proved require has_followed(exchange.slots, start, serial_size)
+
+  spec batch = u16(start >> bits_below_batch)
+  claim exchange.slots == old exchange.slots + wire_slots() and exchange.slots.size <= 56
+  claim is_spoiled(exchange.slots) == fails
+  claim every serials: List<u64> {
+    if has_only(serials, exchange.slots) { succeeds }
+  }
+
+  // If it gets there, just the batch is listening, and one of its probes has answered.
+  claim if succeeds and result is none { has_followed(exchange.slots, start, bits_below_batch) }
+  claim every serials: List<u64> {
+    if succeeds and result is none and has_only(serials, exchange.slots) {
+      any serial in serials { is_in_batch(serial, batch) }
+    }
+  }
+
+  // If not, each of the batch's probes has missed a slot. If the ones then answered, that was no
+  // outage.
+  claim every serial: u64 {
+    if succeeds and result is some(branches) and is_in_batch(serial, batch) {
+      not is_connected(serial, exchange.slots)
+        and not (branches.one and is_connected_until_outage(serial, exchange.slots))
+    }
+  }
+
+  // It stops before a choice, and a healthy wire has a probe that's waiting for the other bit.
+  claim if succeeds and result is some(branches) {
+    exchange.slots.size >= 10
+      and exchange.slots.size % 3 == 1
+      and not (branches.zero and branches.one)
+  }
+
+  claim every serials: List<u64> {
+    if succeeds
+        and result is some(branches)
+        and serials.size > 0
+        and is_healthy_pass(serials, none, exchange.slots) {
+      (branches.zero or branches.one) and any serial in serials {
+        is_listening(serial, exchange.slots)
+          and search_role(serial, exchange.slots.size) == :expects(branches.one)
+      }
+    }
+  }
+
   for place in reverse bits_below_batch..serial_size {
+    invariant exchange.slots == old exchange.slots + wire_slots()
+    invariant has_followed(exchange.slots, start, place)
+    invariant every serials: List<u64> {
+      if has_only(serials, exchange.slots) and (place < serial_size or serials.size > 0) {
+        any serial in serials { is_listening(serial, exchange.slots) }
+      }
+    }
+
+    proof way_to_batch(start, place)
     bit = has_bit(start, place)
     branches = read_branches(edit exchange)
     if not (if bit { branches.one } else { branches.zero }) { return branches }
@@ -221,9 +314,48 @@ fn enter_batch(edit exchange: Exchange, start: u64) -> Branches? fails Disturbed
   none
 }
 
+// Whether the pass has chosen all but the last `undecided` bits of this path, and wasn't spoiled.
+spec fn has_followed(slots: [Slot], path: u64, undecided: Int) -> Bool {
+  slots.size == 200 - 3 * undecided and not is_spoiled(slots) and every serial: u64 {
+    is_listening(serial, slots) == Walk(0, path).leads_to(serial, undecided)
+      and is_heard(serial, slots) == Walk(0, path).leads_to(serial, undecided)
+  }
+}
+
 // Whether another batch's probe was still answering after the slot that the batch left high. If
 // not, the whole cable may have dropped out, and that slot shows nothing.
 fn hears_other_batch(edit exchange: Exchange, branches: Branches) -> Bool fails Disturbed {
+  proved require 10 <= exchange.slots.size <= 56 and exchange.slots.size % 3 == 1
+
+  spec before = old exchange.slots
+  claim exchange.slots == before + wire_slots() and exchange.slots.size <= 59
+  claim is_spoiled(exchange.slots) == (fails or is_spoiled(before))
+  claim every serials: List<u64> {
+    if has_only(serials, exchange.slots) { has_only(serials, before) and succeeds }
+  }
+
+  claim every serial: u64 {
+    if is_connected(serial, exchange.slots) { is_connected(serial, before) }
+  }
+
+  // It's true only if there was no outage, and it is if a probe with a 0 is still connected.
+  claim every serial: u64 {
+    if succeeds and result and is_connected_until_outage(serial, exchange.slots) {
+      is_connected(serial, before) or (branches.one and is_connected_until_outage(serial, before))
+    }
+  }
+
+  claim if not branches.zero { succeeds and result == branches.one }
+  claim every serial: u64 {
+    if succeeds
+        and branches.zero
+        and is_listening(serial, before)
+        and search_role(serial, before.size) == :expects(false)
+        and is_connected(serial, exchange.slots) {
+      result
+    }
+  }
+
   if not branches.zero { return branches.one }
 
   // The zeros answered first, so they have to answer again.

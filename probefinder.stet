@@ -11,7 +11,9 @@ import ./pass
 import ./protocol { command_size, read_command, reading_size, serial_size }
 import ./reading
 import ./serial
-import ./transcript { has_one_short, is_healthy_reading, is_whole_reading, wire_slots }
+import ./transcript {
+  batch_size, has_one_short, is_healthy_reading, is_in_batch, is_whole_reading, wire_slots,
+}
 import ./walk { are_real_forks, is_occupied }
 
 pub type Serial = serial.Serial
@@ -107,23 +109,35 @@ pub fn find_probes(
     result.probes.is_empty() and result.refused.is_empty()
   }
 
-  // Every probe that stays connected is reported, whatever else happens on the wire.
+  // Nothing outside the batch is reported, whatever the wire does.
+  claim if succeeds and batch is some(wanted) {
+    every probe in result.probes { probe.batch() == wanted }
+      and every bits in result.refused { is_in_batch(bits, wanted) }
+  }
+
+  // Every probe of the batch that stays connected is reported, whatever else happens on the wire.
   claim every probe: Serial {
-    if succeeds and Wire.reset never returned :silent and pass.stayed_connected(probe.bits) {
+    if succeeds
+        and is_in_batch(probe.bits, batch)
+        and Wire.reset never returned :silent
+        and pass.stayed_connected(probe.bits) {
       result.probes.has(probe)
     }
   }
 
   // So is every connected probe with a damaged serial number, among those that were refused.
   claim every bits: u64 {
-    if succeeds and Wire.reset never returned :silent and pass.stayed_connected(bits) {
+    if succeeds
+        and is_in_batch(bits, batch)
+        and Wire.reset never returned :silent
+        and pass.stayed_connected(bits) {
       result.refused.has(bits) or Serial.from_bits(bits) is not none
     }
   }
 
-  // If the whole cable drops out once a reset has been answered, it reports every probe or warns.
+  // If the whole cable drops out once a reset has been answered, it reports them all or warns.
   claim every bits: u64 {
-    if succeeds and pass.stayed_until_outage(bits) {
+    if succeeds and is_in_batch(bits, batch) and pass.stayed_until_outage(bits) {
       Wire.reset never returned :present or result.lost_contact or pass.was_heard(bits)
     }
   }
@@ -150,12 +164,16 @@ pub fn find_probes(
   }
 
   // If only these probes touch the wire, however they come and go, the search invents no other, and
-  // takes at most one pass for each. An empty wire takes one too.
+  // takes at most one pass for each that's in the batch. A wire with none of those takes one too.
   claim every serials: List<u64> {
     if pass.saw_only(serials) {
-      Wire.reset.calls.size - shorted_resets() <= max(serials.size, 1)
+      Wire.reset.calls.size - shorted_resets() <= max(batch_size(serials, batch), 1)
         and not fails :noisy
-        and (if fails :too_many_passes(_) { max_passes < max(serials.size, 1) } else { true })
+        and (if fails :too_many_passes(_) {
+          max_passes < max(batch_size(serials, batch), 1)
+        } else {
+          true
+        })
     }
   }
 
@@ -166,20 +184,33 @@ pub fn find_probes(
     }
   }
 
-  // If they all stay connected too, each pass finds one, and there's no warning.
+  // If the batch's all stay connected too, each pass finds one, and there's no warning, whatever
+  // becomes of the others.
   claim every serials: List<u64> {
     if succeeds
         and Wire.reset never returned :silent
-        and serials.size > 0
+        and batch_size(serials, batch) > 0
         and pass.saw_only(serials)
-        and every serial in serials { pass.stayed_connected(serial) } {
+        and pass.batch_stayed_connected(serials, batch) {
       Wire.reset.calls.size - shorted_resets() == result.probes.size + result.refused.size
         and not result.lost_contact
     }
   }
 
+  // A healthy wire that has only other batches is no fault.
+  claim every serials: List<u64> {
+    if succeeds
+        and Wire.reset never returned :silent
+        and serials.size > 0
+        and batch_size(serials, batch) == 0
+        and pass.saw_only(serials)
+        and every serial in serials { pass.stayed_connected(serial) } {
+      result.probes.is_empty() and result.refused.is_empty() and not result.lost_contact
+    }
+  }
+
   var survey = Survey {}, floor: u64 = 0, forks: u64 = 0, passes = 0, retries_left = max_retries
-  proof walk.first_branch_is_the_whole_tree()
+  proof walk.first_branch_is_the_whole_tree(batch)
   while passes < max_passes {
     decreases (max_passes - passes, retries_left)
     invariant 0 <= passes <= max_passes and has_run(passes)
@@ -192,8 +223,13 @@ pub fn find_probes(
       max_retries - retries_left <= shorted_resets() + pass.disturbed_passes(serials)
     }
 
-    invariant survey.is_done_below(floor)
-    invariant survey.has_wasted_no_pass(floor, forks, passes)
+    invariant floor == 0 or is_in_batch(floor, batch)
+    invariant every bits: u64 {
+      if pass.was_heard(bits) { is_in_batch(bits, batch) }
+    }
+
+    invariant survey.is_done_below(batch, floor)
+    invariant survey.has_wasted_no_pass(batch, floor, forks, passes)
 
     match Wire.reset() {
       :present => passes += 1
@@ -217,7 +253,7 @@ pub fn find_probes(
 
     retries_left = max_retries
     if outcome.bits is some(bits) { survey.record(bits) }
-    proof walk.each_pass_takes_a_probe(floor, outcome.next_floor else floor)
+    proof walk.each_pass_takes_a_probe(batch, floor, outcome.next_floor else floor)
     floor = outcome.next_floor else return survey
     forks = outcome.forks
   }

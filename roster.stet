@@ -137,6 +137,9 @@ pub fn Roster.run_round(edit self, force_search: Bool = false) -> Report uses Wi
   }
 
   claim is_rising(result.new)
+  claim if @settings.batch is some(wanted) {
+    every probe in result.new { probe.batch() == wanted }
+  }
 
   // A probe has a temperature just when one of this round's readings gave it, so it's never old.
   claim every status in result.probes { status.is_as_read() }
@@ -243,6 +246,10 @@ spec fn Report.lists(self, status: Status, earlier: Member, settings: Settings) 
 fn Roster.search_if_due(edit self, is_forced: Bool) -> (Search, List<Serial>) {
   claim @settings == old @settings and is_rising(result.1)
   claim every member in @members { (old self).starts_with(member) }
+  claim if @settings.batch is some(wanted) {
+    every probe in result.1 { probe.batch() == wanted }
+  }
+
   claim read_temperature never called
   claim result.0.is_as_run(@settings)
   claim (result.0 == :skipped)

@@ -79,6 +79,18 @@ pub spec fn is_shorted_between(
   }
 }
 
+// Whether a search for this batch is to find this serial number. With no batch, it's to find all.
+pub spec fn is_in_batch(serial: u64, batch: u16?) -> Bool {
+  if batch is some(wanted) { serial >> 48 == wanted } else { true }
+}
+
+// How many of these serial numbers a search for this batch is to find.
+pub spec fn batch_size(serials: [u64], batch: u16?) -> Int {
+  claim if batch is none { result == serials.size }
+
+  serials.count(serial => is_in_batch(serial, batch))
+}
+
 // A probe's role in a pass of a search, `at` slots after the reset.
 pub spec fn search_role(serial: u64, at: Int) -> Role {
   if at < 8 { return :expects(has_bit(0xf0, 7 - at)) }
@@ -142,9 +154,11 @@ pub spec fn has_only(serials: [u64], slots: [Slot]) -> Bool {
   every at, slot in slots { is_explained(serials, slots[..at], slot) }
 }
 
-// Whether these probes all stayed connected, and nothing else touched the wire.
-pub spec fn is_healthy_pass(serials: [u64], slots: [Slot]) -> Bool {
-  has_only(serials, slots) and every serial in serials { is_connected(serial, slots) }
+// Whether nothing but these probes touched the wire, and those in the batch all stayed connected.
+pub spec fn is_healthy_pass(serials: [u64], batch: u16?, slots: [Slot]) -> Bool {
+  has_only(serials, slots) and every serial in serials {
+    if is_in_batch(serial, batch) { is_connected(serial, slots) }
+  }
 }
 
 spec fn is_explained(serials: [u64], earlier: [Slot], slot: Slot) -> Bool {

@@ -13,6 +13,7 @@
 part proofs/walk
 
 import ./protocol { Place, has_bit }
+import ./transcript { batch_size, is_in_batch }
 
 // Whether any listening probe has a 0 as its next bit, and whether any has a 1.
 pub data Branches { zero: Bool, one: Bool }
@@ -66,16 +67,19 @@ pub spec fn branch_end(floor: u64) -> u64 {
   floor | (floor -% 1)
 }
 
-// Whether one of these serial numbers is in the branch that starts at this floor.
-pub spec fn is_occupied(serials: [u64], floor: u64) -> Bool {
-  any serial in serials { floor <= serial <= branch_end(floor) }
+// Whether one of these serial numbers is in the batch, and in the branch that starts at this floor.
+pub spec fn is_occupied(serials: [u64], batch: u16?, floor: u64) -> Bool {
+  any serial in serials {
+    is_in_batch(serial, batch) and floor <= serial <= branch_end(floor)
+  }
 }
 
 // Whether a pass from `floor` is right to leave `next` for later: there's a probe to come back for,
 // and it has got past another, unless its own branch had none.
-pub spec fn is_progress(serials: [u64], floor: u64, next: u64) -> Bool {
-  is_occupied(serials, next)
-    and (branch_end(floor) < next or any serial in serials { floor <= serial < next })
+pub spec fn is_progress(serials: [u64], batch: u16?, floor: u64, next: u64) -> Bool {
+  is_occupied(serials, batch, next)
+    and (branch_end(floor) < next
+      or any serial in serials { is_in_batch(serial, batch) and floor <= serial < next })
 }
 
 // Whether these bits are in the 1 branch of the fork at this place on the way to `goal`.
@@ -94,8 +98,8 @@ pub spec fn are_real_forks(serials: [u64], goal: u64, forks: u64) -> Bool {
 }
 
 // Whether the pass has a probe to go to, and every branch that it expects has one too.
-pub spec fn is_all_there(serials: [u64], floor: u64, forks: u64) -> Bool {
-  is_occupied(serials, floor) and are_real_forks(serials, floor, forks)
+pub spec fn is_all_there(serials: [u64], batch: u16?, floor: u64, forks: u64) -> Bool {
+  is_occupied(serials, batch, floor) and are_real_forks(serials, floor, forks)
 }
 
 // Whether the forks are all at places that have been decided, and on the way to the next floor.
@@ -115,7 +119,7 @@ pub fn Walk.misses_branch(self, earlier_forks: u64, place: Place, branches: Bran
 
   // It's false so long as those branches have probes, and they answer.
   claim every serials: List<u64> {
-    if result and is_all_there(serials, @floor, earlier_forks) {
+    if result and is_all_there(serials, none, @floor, earlier_forks) {
       any serial in serials {
         @leads_to(serial, place + 1) and not branches.include(serial, place)
       }
@@ -174,6 +178,10 @@ pub fn Walk.choose(edit self, place: Place, branches: Branches) -> Bool? {
         }
       }
     }
+  }
+
+  claim if @next_floor != old @next_floor and @next_floor is some(next) {
+    (old self).leads_to(next, place + 1)
   }
 
   // It notes just those forks.

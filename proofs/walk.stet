@@ -21,17 +21,40 @@ proof fn fork_parts_the_branch(walk: Walk, place: Place, one_branch: u64) {
   claim if walk.path < walk.floor < one_branch { branch_end(walk.floor) < one_branch } by bits
 }
 
-pub proof fn first_branch_is_the_whole_tree() {
-  claim every serials: List<u64> { is_occupied(serials, 0) == (serials.size > 0) }
+pub proof fn first_branch_is_the_whole_tree(batch: u16?) {
+  claim branch_end(0) == u64.max_value()
+  claim every serials: List<u64> {
+    is_occupied(serials, batch, 0) == (batch_size(serials, batch) > 0)
+  }
+
   claim every serials: List<u64> { are_real_forks(serials, 0, 0) }
 }
 
-pub proof fn each_pass_takes_a_probe(floor: u64, next: u64) {
+// A batch is the branch that its 16 bits lead to. Each of them silences the probes that differ.
+pub proof fn way_to_batch(start: u64, place: Place) {
+  require place >= 48
+
+  spec way = Walk(0, start)
+  claim every bits: u64 {
+    way.leads_to(bits, place)
+      == (way.leads_to(bits, place + 1) and has_bit(bits, place) == has_bit(start, place))
+  } by bits
+
+  claim every bits: u64 {
+    if is_in_batch(bits, u16(start >> 48)) { way.leads_to(bits, place) }
+  } by bits
+}
+
+pub spec fn count_below(serials: [u64], batch: u16?, floor: u64) -> Int {
+  serials.count(serial => is_in_batch(serial, batch) and serial < floor)
+}
+
+pub proof fn each_pass_takes_a_probe(batch: u16?, floor: u64, next: u64) {
   claim every serials: List<u64> {
-    if is_occupied(serials, floor) and is_progress(serials, floor, next) {
-      serials.count(serial => serial < floor)
-        < serials.count(serial => serial < next)
-        < serials.size
+    if is_occupied(serials, batch, floor) and is_progress(serials, batch, floor, next) {
+      count_below(serials, batch, floor)
+        < count_below(serials, batch, next)
+        < batch_size(serials, batch)
     }
   }
 }
