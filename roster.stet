@@ -353,6 +353,8 @@ fn Roster.read_all(edit self) -> Report {
     invariant report.probes.size == at
     invariant every later in at..@members.size { @members[later] == (old @members)[later] }
     invariant every done, status in report.probes { @members[done] == status.remembered() }
+
+    // Each probe that's done has carried on from its own history.
     invariant every done, status in report.probes {
       status.follows((old @members)[done], @settings)
     }
@@ -424,6 +426,8 @@ fn take_reading(probe: Serial, tries: Positive, max_retries: Size) -> Reading {
 
     // Every reading so far has failed.
     invariant read_temperature never returned _
+
+    // So only the first reading can end a call in which none fails.
     invariant read_temperature.calls.size == 0 or read_temperature failed _
     invariant tries_made() == tries - tries_left
     invariant shorted_resets() >= max_retries - retries_left
