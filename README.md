@@ -44,12 +44,27 @@ demo/main.stet watches a silo for a dozen rounds, in which several things go wro
 | `roster.run_round(force_search = false)` | Searches if that's due or forced, reads every probe on the roster, and returns a `Report`. It never fails, and nothing else on a roster uses the wire. |
 | `roster.probes()` | Lists its serial numbers, in rising order. |
 | `roster.forget(serial)` | Takes a probe off, with its history. It does nothing for an unknown one. |
-| `find_probes(max_passes = 100_000, max_retries = 1000)` | Returns `probes`, in rising order, `refused`, the bits of each serial number that failed its checksum, and the warning `lost_contact`. It fails with `:shorted`, `:noisy` or `:too_many_passes`. |
+| `find_probes(max_passes = 100_000, max_retries = 1000, batch = none)` | Searches the whole wire, or just one batch. Returns `probes`, in rising order, `refused`, the bits of each serial number that failed its checksum, and the warning `lost_contact`. It fails with `:shorted`, `:noisy` or `:too_many_passes`. |
 | `read_temperature(serial)` | Returns hundredths of a degree Celsius. It fails with `:no_answer`, `:bad_checksum`, `:disturbed` or `:shorted`, and is safe to try again. |
 | `Serial(id)`, `Serial.from_bits(bits)` | Make a serial number from a 48-bit id, or check a saved one's `bits`. |
+| `serial.batch()` | Returns its `Batch`, from 0 to 65,535. |
 | `Wire` | The port that the driver uses. To drive another bus, provide its `reset()` and `slot(level)`. Neither may sleep or wait for a device. |
 | `Silo(probes)` | A simulated `Wire`. It counts bus time in `resets` and `slots`, each of which is one tick. |
 | `silo.schedule(after, event)` | After that many ticks, does `:unplug(bits)`, `:plug(probe)` or `:short(ticks)`. |
+
+## Batches
+Several silos often share one wire, and each silo's probes come from one factory *batch*, which is the highest 16 bits of their ids.
+
+```stet
+survey = find_probes(batch: 2)
+var roster = Roster(saved, Settings { batch: 2 })
+```
+
+A search for a batch reports only that batch's probes, and on a healthy wire it costs one pass for each, however many others there are. A damaged serial number belongs to the batch that its first 16 bits name. The limits and the errors are those of any search.
+
+**A batch that isn't wired up is no fault.** On a healthy wire, both lists are empty and there's no warning, for at most one pass.
+
+A roster with a batch searches only for that batch, so no other's probes can join. Saved probes of any batch stay on it, and are read like the rest.
 
 ## Rounds
 **A probe can join the roster only when a round searches.** So one that's plugged in later goes unread until the next search, which may be `interval` rounds away. To search now, call `roster.run_round(force_search: true)`.
@@ -61,6 +76,7 @@ demo/main.stet watches a silo for a dozen rounds, in which several things go wro
 | `patience` | 3 | The misses in a row after which a probe is lost. At least 1. |
 | `max_passes` | 100,000 | The search's limit on passes. |
 | `max_retries` | 1,000 | The search's limit on setbacks in a row, and the readings' on shorted resets in a row. |
+| `batch` | none | The batch that every search is for. |
 
 **Searching.** A round begins with one search just when:
 - it's the roster's first, the roster is empty, or the caller forces one, or
@@ -87,6 +103,8 @@ Each probe that it finds joins the roster. A refused serial number never joins, 
 
 Noise that looks like one of these raises it too, as a short that looks like a fork does.
 
+A search for a batch never leaves another batch's branch for later, so one of those can empty with no warning. And a first pass that stops because it found none of the batch doesn't warn, so long as another batch's probe answers after the slot that the batch left high. If none does, it warns, since the whole cable may have dropped out and hidden the batch.
+
 **A search with no warning can still lack a probe.** One can leave without the driver ever noticing, if nothing had yet shown that it was there, or if another still answers on its branch. And a cable that's out at the start looks like an empty wire.
 
 ## Retries
@@ -106,12 +124,17 @@ The probe ends both with a *sign-off*, a high slot and then a low one, which nei
 
 The driver steers by one number, the *floor*. A pass goes to the lowest serial number that isn't below the floor, and the deepest branch that it passed over is the next floor. If its branch has died, it takes the next live one that it can reach, or else stops early and leaves that to the next pass. The driver also remembers where the last pass met forks, so that it notices when one of their branches empties.
 
+In a search for a batch, each pass first chooses that batch's 16 bits, whatever forks it meets. If no probe has one of them, the pass stops, and so does the search. When the missing bit is a 1, the probes with a 0 have answered before its slot, so the first pass follows them for one more bit to see that the cable is still there.
+
 test/stress.stet finds and reads 5,000 probes in about 40 ms, and 100,000 in about a second. A round that searches takes about as long.
 
 ## What's proved
 The claims speak of the level that the driver sent in each slot, and the level that the wire had. transcript.stet says what a probe does in each slot, and shares no code with the driver or the simulator. Everything here holds for any `Wire` whose two operations return.
 
 **A search**
+
+With a batch, the probes that it has to report, and that it may spend a pass on, are that batch's. The others may be on the wire too.
+- It never reports a serial number outside its batch, in either list.
 - It ends, after at most `max_passes` passes of at most 202 slots each, and at most `max_passes` × (`max_retries` + 1) resets.
 - It fails with `:shorted` or `:noisy` just when it has met more than `max_retries` setbacks in a row, and then at once. The error is `:shorted` just when the last reset was shorted. Otherwise it fails only if all its passes were used.
 - To fail it with either of those two takes more than `max_retries` ticks in which a reset is shorted, or the wire has a level that neither the driver nor a probe gave it. So one short of at most `max_retries` ticks fails no search that has passes to spare, and by the next line, it hides no connected probe.
@@ -119,7 +142,8 @@ The claims speak of the level that the driver sent in each slot, and the level t
 - If the whole cable drops out after a reset was answered, and every probe was connected until then, a search that succeeds reports them all or raises `lost_contact`. Silence at a reset raises it if an earlier one was answered, and an empty wire doesn't.
 - It reports just the serial numbers that it heard to the end: in one pass, the wire carried the command, all 64 bits and the sign-off. So it reports nothing if the wire is always high, or always low, when the driver leaves it alone.
 - It reports none twice, and both lists are in rising order.
-- If the wire differs from what the driver sent only where a probe pulls it low, then however the probes come and go, it invents no probe and takes at most one pass for each, or one on an empty wire. So it doesn't run out of passes if `max_passes` allows that many, and it isn't `:noisy`. If there are probes and they all stay connected, a search that succeeds has taken exactly one pass for each and raised no warning, even if some resets were shorted.
+- If the wire differs from what the driver sent only where a probe pulls it low, then however the probes come and go, it invents no probe and takes at most one pass for each, or one if there are none. So it doesn't run out of passes if `max_passes` allows that many, and it isn't `:noisy`. If there are probes and they all stay connected, a search that succeeds has taken exactly one pass for each and raised no warning, even if some resets were shorted, or other batches' probes came and went.
+- If there are only other batches' probes, they all stay connected and nothing else touches the wire, a search that succeeds gives two empty lists and no warning, for one pass.
 
 **A reading**
 - It gives a temperature only if, after one reset, the wire carried the command, that probe's serial number, that temperature with its checksum, and a sign-off.
@@ -128,14 +152,15 @@ The claims speak of the level that the driver sent in each slot, and the level t
 
 **A round**
 - It ends, never fails, and reports each probe on the roster exactly once, in rising order.
-- It takes no probe off the roster, and adds just those that its search found, which it lists as new. Forgetting takes off just that probe, and leaves the others' histories alone.
-- It searches just when the rules above say, once and within its settings' limits, and reports that search's own result or error.
+- It takes no probe off the roster, and adds just those that its search found, which it lists as new. If the roster has a batch, they're all of that batch. Forgetting takes off just that probe, and leaves the others' histories alone.
+- It searches just when the rules above say, once, for its settings' batch and within their limits, and reports that search's own result or error.
 - It gives a probe a temperature just when one of this round's readings of that probe gave it, so an old one is never given as this round's.
 - It uses the wire only for its search and its readings. If no reading fails, as none does on a healthy wire with the whole roster connected, it takes exactly one for each probe.
 - A probe goes without a temperature only if it has had all its tries, or the round has met more than `max_retries` shorted resets in all.
 - Each probe's misses, its latest temperature, whether it's lost, and the lists of lost and back follow the rules above, from that probe's own history.
 
 **All three**
+- A `Serial`'s batch is the highest 16 bits of its id.
 - Every `Serial` has passed its checksum, and both checksums are CRC-16/CCITT-FALSE, as defined a bit at a time.
 - Nothing panics, unless a caller passes a number outside its type, such as an id of over 48 bits or an `interval` of 0, or a probe's count of misses or the simulator's count of resets or slots passes 2^56. Those are checked at run time.
 
@@ -148,6 +173,6 @@ The proofs stop at the port. Whatever puts a probe's exact levels on the wire is
 - One short during a search invents no probe, even if a probe drops out too. A pass in which a 0 didn't get through costs one more pass.
 - With at least two tries, one short of at most `max_retries` ticks costs no connected probe on the roster its temperature, unless it was already lost. That's tried at every tick of a small silo's round, with shorts of several lengths.
 - The rest of a round's rules for reading: their order, that a probe gets no more than its tries, which error it's left with, that shorted resets count only in a row, and that giving up on them costs no more bus time. Whole seasons are compared with a plain version, report by report and in bus time.
-- The defaults for `interval`, `tries` and `patience`.
+- The defaults for `interval`, `tries`, `patience` and `batch`.
 - Which error a failed reading gives, such as `:no_answer` for a probe that drops out at any tick.
 - Up to three wrong bits in a serial number or a reading are caught. Like any 16-bit checksum, it passes about one in 65,536 messages that are garbled at random.
