@@ -129,21 +129,37 @@ In a search for a batch, each pass first chooses that batch's 16 bits, whatever 
 test/stress.stet finds and reads 5,000 probes in about 40 ms, and 100,000 in about a second. A round that searches takes about as long.
 
 ## What's proved
-The claims speak of the level that the driver sent in each slot, and the level that the wire had. transcript.stet says what a probe does in each slot, and shares no code with the driver or the simulator. Everything here holds for any `Wire` whose two operations return.
+The proofs are about the level that the driver sent in each slot, and the level that the wire had. They hold for any `Wire` whose two operations return. transcript.stet says what a probe does in each slot, and shares no code with the driver or the simulator.
+
+Two phrases have a narrow meaning here:
+- A probe *stays connected* if no reset meets silence, and the wire is low in every slot in which that probe should pull it.
+- A probe or the cable *drops out* if it goes quiet and stays quiet at least until the next reset. A probe that's plugged in waits for a reset too. The simulator's probes do both.
+
+**A briefer break can go unnoticed.** If probes lose contact and then answer again before the next reset, a search can leave them out with no warning, even if the break was in the whole cable. It can also list a refused serial number that no probe has.
 
 **A search**
 
-With a batch, the probes that it has to report, and that it may spend a pass on, are that batch's. The others may be on the wire too.
-- It never reports a serial number outside its batch, in either list.
+With a batch, the probes that it has to report, and may spend a pass on, are that batch's. Others may be on the wire too.
+
+What it reports, if it succeeds:
+- Every probe that stayed connected, whatever else happened on the wire. One with a damaged serial number is in `refused`, and any other is in `probes`.
+- Nothing twice, and nothing outside its batch. Both lists are in rising order.
+- Just the serial numbers that it heard to the end: in one pass, the wire carried the command, all 64 bits and the sign-off. So a wire that's always silent, or always low, gives none.
+- No invented serial number, if the only trouble is probes that drop out or are plugged in.
+
+When it warns, if it succeeds:
+- If the whole cable drops out after a reset was answered, and every probe was connected until then, it reports them all or raises `lost_contact`.
+- Silence at a reset raises the warning just when an earlier reset was answered, so an empty wire doesn't.
+- There's no warning if it has probes to find, they all stay connected, and the only trouble is shorted resets, or other batches' probes that come and go.
+- A healthy wire that has only other batches' probes gives two empty lists and no warning, for one pass.
+
+What it costs:
 - It ends, after at most `max_passes` passes of at most 202 slots each, and at most `max_passes` × (`max_retries` + 1) resets.
+- If the only trouble is shorted resets, and probes that drop out or are plugged in, it takes at most one pass for each probe, or one if there are none. So it doesn't run out of passes if `max_passes` allows that many, and it isn't `:noisy`. If it has probes to find and they all stay connected, a search that succeeds takes exactly one pass for each.
+
+When it fails:
 - It fails with `:shorted` or `:noisy` just when it has met more than `max_retries` setbacks in a row, and then at once. The error is `:shorted` just when the last reset was shorted. Otherwise it fails only if all its passes were used.
-- To fail it with either of those two takes more than `max_retries` ticks in which a reset is shorted, or the wire has a level that neither the driver nor a probe gave it. So one short of at most `max_retries` ticks fails no search that has passes to spare, and by the next line, it hides no connected probe.
-- If it succeeds, it reports every probe that stayed connected, whatever else happened on the wire. Staying connected means that no reset was met with silence, and the wire was low in every slot in which that probe should pull it. A probe with a damaged serial number is in `refused`, and any other is in `probes`. A probe that lost contact, however briefly, may be left out with no error.
-- If the whole cable drops out after a reset was answered, and every probe was connected until then, a search that succeeds reports them all or raises `lost_contact`. Silence at a reset raises it if an earlier one was answered, and an empty wire doesn't.
-- It reports just the serial numbers that it heard to the end: in one pass, the wire carried the command, all 64 bits and the sign-off. So it reports nothing if the wire is always high, or always low, when the driver leaves it alone.
-- It reports none twice, and both lists are in rising order.
-- If the wire differs from what the driver sent only where a probe pulls it low, then however the probes come and go, it invents no probe and takes at most one pass for each, or one if there are none. So it doesn't run out of passes if `max_passes` allows that many, and it isn't `:noisy`. If there are probes and they all stay connected, a search that succeeds has taken exactly one pass for each and raised no warning, even if some resets were shorted, or other batches' probes came and went.
-- If there are only other batches' probes, they all stay connected and nothing else touches the wire, a search that succeeds gives two empty lists and no warning, for one pass.
+- If the only trouble is probes that come and go, and shorts that add up to at most `max_retries` ticks, it gives neither of those two errors. But a short can waste passes, and how many isn't proved, so leave some to spare in `max_passes`.
 
 **A reading**
 - It gives a temperature only if, after one reset, the wire carried the command, that probe's serial number, that temperature with its checksum, and a sign-off.
@@ -156,7 +172,7 @@ With a batch, the probes that it has to report, and that it may spend a pass on,
 - It searches just when the rules above say, once, for its settings' batch and within their limits, and reports that search's own result or error.
 - It gives a probe a temperature just when one of this round's readings of that probe gave it, so an old one is never given as this round's.
 - It uses the wire only for its search and its readings. If no reading fails, as none does on a healthy wire with the whole roster connected, it takes exactly one for each probe.
-- A probe goes without a temperature only if it has had all its tries, or the round has met more than `max_retries` shorted resets in all.
+- A probe goes without a temperature only if it has had all its tries, or the round has met more than `max_retries` shorted resets in all, counting its search's.
 - Each probe's misses, its latest temperature, whether it's lost, and the lists of lost and back follow the rules above, from that probe's own history.
 
 **All three**
@@ -172,7 +188,7 @@ The proofs stop at the port. Whatever puts a probe's exact levels on the wire is
 - The exact rule for `lost_contact`, beyond the cases above, such as the warning for a branch that only some probes have left. It's compared with a plain version that sees only the wire.
 - One short during a search invents no probe, even if a probe drops out too. A pass in which a 0 didn't get through costs one more pass.
 - With at least two tries, one short of at most `max_retries` ticks costs no connected probe on the roster its temperature, unless it was already lost. That's tried at every tick of a small silo's round, with shorts of several lengths.
-- The rest of a round's rules for reading: their order, that a probe gets no more than its tries, which error it's left with, that shorted resets count only in a row, and that giving up on them costs no more bus time. Whole seasons are compared with a plain version, report by report and in bus time.
+- The rest of a round's rules for reading: their order, that a probe gets no more than its tries, which error it's left with, that shorted resets count only in a row and apart from the search's, and that giving up on them costs no more bus time. Whole seasons are compared with a plain version, report by report and in bus time.
 - The defaults for `interval`, `tries`, `patience` and `batch`.
 - Which error a failed reading gives, such as `:no_answer` for a probe that drops out at any tick.
 - Up to three wrong bits in a serial number or a reading are caught. Like any 16-bit checksum, it passes about one in 65,536 messages that are garbled at random.
