@@ -4,12 +4,7 @@ import probefinder { ProbeId, Serial, Survey }
 import probefinder/roster { Report, Settings }
 import probefinder/simulator { Probe }
 import ./helpers { batch_id, batch_ids, ids_up_to, serials, survey_of }
-import ./site { Site, all_read, quiet_round }
-
-// The report of a round whose search found these probes, which are the whole roster.
-fn searched_round(ids: [ProbeId], new: [ProbeId]) -> Report {
-  Report { search: :finished(survey_of(ids)), probes: all_read(ids), new: serials(new) }
-}
+import ./site { Site, all_read, quiet_round, searched_round }
 
 test "the first round searches, and a later probe waits for the eleventh" {
   var site = Site(ids_up_to(36))
@@ -44,11 +39,7 @@ test "with an interval of 1, every round searches" {
 // The whole cable is out for one tick, after the search's third pass.
 fn site_with_outage(saved: [ProbeId]) -> Site {
   var site = Site(ids_up_to(36), saved)
-  for id in ids_up_to(36) {
-    site.unplug(id, tick: 609)
-    site.plug(id, tick: 610)
-  }
-
+  site.drop_out(ids_up_to(36), tick: 609)
   site
 }
 

@@ -3,7 +3,7 @@
 import probefinder { ProbeId, ReadError, Serial, Temperature, Wire }
 import probefinder/roster { Report, Roster, Settings, Status }
 import probefinder/simulator { Probe, Silo }
-import ./helpers { serials }
+import ./helpers { serials, survey_of }
 
 // `cost` is the resets and the slots that the latest round took.
 pub data Site { roster: Roster, silo: Silo, cost: (Int, Int) = (0, 0) }
@@ -44,6 +44,14 @@ pub fn Site.unplug(edit self, id: ProbeId, tick: Size = 0) {
   @silo.schedule(tick, :unplug(Serial(id).bits))
 }
 
+// Unplugs these probes for just one tick.
+pub fn Site.drop_out(edit self, ids: [ProbeId], tick: Size) {
+  for id in ids {
+    @unplug(id, tick)
+    @plug(id, tick + 1)
+  }
+}
+
 // The status of a probe that gave its temperature.
 pub fn was_read(id: ProbeId) -> Status {
   Status {
@@ -64,3 +72,8 @@ pub fn all_read(ids: [ProbeId]) -> List<Status> { ids.map(id => was_read(id)) }
 
 // The report of a round that only read these probes.
 pub fn quiet_round(ids: [ProbeId]) -> Report { Report { search: :skipped, probes: all_read(ids) } }
+
+// The report of a round whose search found these probes, which are the whole roster.
+pub fn searched_round(ids: [ProbeId], new: [ProbeId]) -> Report {
+  Report { search: :finished(survey_of(ids)), probes: all_read(ids), new: serials(new) }
+}
