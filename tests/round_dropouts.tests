@@ -1,9 +1,10 @@
 // A search that missed probes doesn't leave them unread until the interval is up.
 
-import probefinder { ProbeId }
+import probefinder { Batch, ProbeId, Serial }
 import probefinder/roster { Report, Settings }
-import ./helpers { batch_id, batch_ids, ids_up_to, serials, survey_of }
-import ./site { Site, all_read, quiet_round, searched_round }
+import probefinder/simulator { Silo }
+import ./helpers { Mishap, Spot, Tick, batch_id, batch_ids, ids_up_to, serials, survey_of }
+import ./site { Site, all_read, grain_probe, quiet_round, searched_round, was_read }
 
 test "probes that the first search misses with no warning are read in the second round" {
   ids = ids_up_to(36)
@@ -40,4 +41,43 @@ test "so is a batch that seemed not to be wired up" {
   expect site.run_round()
     == Report { ..searched_round(two, new: two), probes: all_read(saved + two) }
   expect site.cost == (5, 728)
+}
+
+// The spots that are plugged in may be any, and the rest come back when the wire is mended.
+test "whatever happens in the first round, a healthy second reads every probe" (
+  saved: List<Spot>,
+  plugged: List<Spot>,
+  mishaps: List<Mishap>,
+  max_retries: u8,
+) {
+  batch = each<Batch?>(none, 0, 0xffff)
+  settings = Settings { batch, max_retries, patience: 1 }
+  var site = Site(ids_of(plugged), ids_of(saved), settings)
+  for mishap in mishaps { site.silo.schedule(mishap.tick, mishap.event()) }
+  _ = site.run_round()
+
+  site.silo = Silo(ids_of(Spot.all).map(id => grain_probe(id)))
+  probes = site.run_round().probes
+  for id in ids_of(Spot.all) {
+    if batch is none or batch == Serial(id).batch() { expect probes.has(was_read(id)) }
+  }
+}
+
+test "a search that finds only some of the latecomers is followed by one that finds the rest" (
+  latecomers: List<Spot>,
+  dropouts: List<Spot>,
+  tick: Tick,
+) {
+  var site = Site([7])
+  for _ in 1..=3 { _ = site.run_round() }
+  for id in ids_of(latecomers) { site.plug(id) }
+  site.drop_out(ids_of(dropouts.filter(spot => latecomers.has(spot))), tick % 400)
+  if site.run_round(force_search: true).new.is_empty() { return }
+
+  expect site.run_round().probes == all_read((ids_of(latecomers) + [7]).sorted())
+}
+
+// In rising order, without repeats.
+fn ids_of(spots: [Spot]) -> List<ProbeId> {
+  Spot.all.filter(spot => spots.has(spot)).map(spot => spot.id)
 }
