@@ -21,6 +21,8 @@ In a search for a batch, the probes that rules 1, 6, 7 and 8 count are that batc
 13. With at least two tries, one short of at most `max_retries` ticks costs no connected probe on the roster its temperature, unless it was already lost.
 14. A search for a batch never reports a serial number outside it, whatever the wire does. So only that batch's probes can join a roster that has one.
 15. On a healthy wire that has none of the batch, a search gives two empty lists and no warning, for at most one pass.
+16. Whatever the wire did in a roster's first round, its second searches. If the wire is healthy then, and there are passes to spare, that round reads every undamaged probe that the roster searches for.
+17. On a healthy wire whose probes don't change, a roster that finds probes searches unasked only in rounds 1 and 2, and then once every interval.
 
 ## Other rules
 - A shorted reset doesn't count as answered, so silence after only those is an empty wire.
@@ -34,5 +36,6 @@ In a search for a batch, the probes that rules 1, 6, 7 and 8 count are that batc
 - Two probes with the same serial number are reported as one, and their readings collide, which nearly always fails the checksum unless they agree.
 - Each round's readings start their count of shorted resets at 0, even if the round before gave up on a short.
 - A search that failed, or that the caller asked for, starts the interval over like any other.
+- A search that warns, or finds nothing, still counts as a roster's first to succeed.
 - Forgetting a probe doesn't move the next search, unless it leaves the roster empty.
 - A roster that starts from saved serial numbers knows nothing else of them, so none is lost or has a latest temperature.

@@ -81,9 +81,11 @@ A roster with a batch searches only for that batch, so no other's probes can joi
 **Searching.** A round begins with one search just when:
 - it's the roster's first, the roster is empty, or the caller forces one, or
 - the latest search was `interval` rounds ago, or
-- the previous round's search failed, or it both raised `lost_contact` and added a probe.
+- the previous round's search failed, added a probe, or was the roster's first to succeed.
 
-Each probe that it finds joins the roster. A refused serial number never joins, and a failed search adds nothing. Whatever the search does, the round goes on.
+Each probe that it finds joins the roster. A refused serial number never joins, and a failed search adds nothing. Whatever the search does, the round goes on. By default, a healthy silo is searched in rounds 1, 2, 12, 22 and so on.
+
+**A missed probe can still go unread for a while.** One search can't tell that it missed a probe. So a probe that two searches running both miss, or that a later search misses while adding nothing, waits for the interval. That's so even if the search raised `lost_contact`.
 
 **Reading.** Every probe on the roster is then read, in rising order. A failed reading is repeated at once, up to `tries` in all, and the first temperature stands. A shorted reset isn't a try, and is repeated at once. The readings put up with `max_retries` of those in a row, counted apart from the search's, and any other reset starts the count over. At one more, that probe and all after it get `:shorted`, with no more bus time.
 
@@ -170,6 +172,7 @@ When it fails:
 - It ends, never fails, and reports each probe on the roster exactly once, in rising order.
 - It takes no probe off the roster, and adds just those that its search found, which it lists as new. If the roster has a batch, they're all of that batch. Forgetting takes off just that probe, and leaves the others' histories alone.
 - It searches just when the rules above say, once, for its settings' batch and within their limits, and reports that search's own result or error.
+- Whatever the wire did, a roster's second round searches, and so does the round after a search that failed or added a probe.
 - It gives a probe a temperature just when one of this round's readings of that probe gave it, so an old one is never given as this round's.
 - It uses the wire only for its search and its readings. If no reading fails, as none does on a healthy wire with the whole roster connected, it takes exactly one for each probe.
 - A probe goes without a temperature only if it has had all its tries, or the round has met more than `max_retries` shorted resets in all, counting its search's.
@@ -188,6 +191,8 @@ The proofs stop at the port. Whatever puts a probe's exact levels on the wire is
 - The exact rule for `lost_contact`, beyond the cases above, such as the warning for a branch that only some probes have left. It's compared with a plain version that sees only the wire.
 - One short during a search invents no probe, even if a probe drops out too. A pass in which a 0 didn't get through costs one more pass.
 - With at least two tries, one short of at most `max_retries` ticks costs no connected probe on the roster its temperature, unless it was already lost. That's tried at every tick of a small silo's round, with shorts of several lengths.
+- Whatever happened in a roster's first round, a healthy second with passes to spare reads every undamaged probe that the roster searches for.
+- On a healthy wire whose probes don't change, a roster that finds probes searches unasked only in rounds 1 and 2, and then once every interval.
 - The rest of a round's rules for reading: their order, that a probe gets no more than its tries, which error it's left with, that shorted resets count only in a row and apart from the search's, and that giving up on them costs no more bus time. Whole seasons are compared with a plain version, report by report and in bus time.
 - The defaults for `interval`, `tries`, `patience` and `batch`.
 - Which error a failed reading gives, such as `:no_answer` for a probe that drops out at any tick.

@@ -70,6 +70,7 @@ pub type Roster {
 
   // How many more rounds may go by without a search.
   rounds_before_search: Int = 0,
+  has_finished_a_search: Bool = false,
 }
   claim is_rising(@members.map(member => member.serial))
   claim 0 <= @rounds_before_search < @settings.interval
@@ -83,6 +84,7 @@ spec fn is_rising(serials: [Serial]) -> Bool {
 // The saved serial numbers may be in any order, and repeats are ignored.
 pub fn Roster.new(saved: [Serial] = [], settings: Settings = Settings {}) -> Roster {
   claim result.settings == settings and result.rounds_before_search == 0
+  claim not result.has_finished_a_search
   claim every probe: Serial { result.probes().has(probe) == saved.has(probe) }
   claim every member in result.members { member.last_good is none and member.misses == 0 }
 
@@ -104,7 +106,7 @@ pub fn Roster.forget(edit self, probe: Serial) {
     @members.has(member) == ((old @members).has(member) and member.serial != probe)
   }
 
-  claim @settings == old @settings and @rounds_before_search == old @rounds_before_search
+  claim identical(self, Roster { ..old self, members: @members })
 
   if @position_of(probe) is some(at) { _ = @members.remove(at) }
 }
@@ -119,6 +121,7 @@ pub fn Roster.run_round(edit self, force_search: Bool = false) -> Report uses Wi
   claim (result.search == :skipped)
     == (not force_search and (old @members).size > 0 and old @rounds_before_search > 0)
   claim @rounds_before_search == (old self).wait_after(result.search, result.new)
+  claim @has_finished_a_search == (old @has_finished_a_search or result.search is :finished(_))
   claim result.search.is_as_run(@settings)
 
   // It reports each probe on the roster once.
@@ -183,7 +186,7 @@ spec fn Roster.wait_after(self, search: Search, new: [Serial]) -> Int {
   match search {
     :skipped => @rounds_before_search - 1
     :failed(_) => 0
-    :finished(survey) if survey.lost_contact and not new.is_empty() => 0
+    :finished(_) if not new.is_empty() or not @has_finished_a_search => 0
     :finished(_) => @settings.interval - 1
   }
 }
@@ -255,6 +258,7 @@ fn Roster.search_if_due(edit self, is_forced: Bool) -> (Search, List<Serial>) {
   claim (result.0 == :skipped)
     == (not is_forced and (old @members).size > 0 and old @rounds_before_search > 0)
   claim @rounds_before_search == (old self).wait_after(result.0, result.1)
+  claim @has_finished_a_search == (old @has_finished_a_search or result.0 is :finished(_))
   claim find_probes.calls.size == if result.0 == :skipped { 0 } else { 1 }
   claim every probe: Serial {
     @probes().has(probe) == ((old self).probes().has(probe) or result.1.has(probe))
@@ -277,14 +281,12 @@ fn Roster.search_if_due(edit self, is_forced: Bool) -> (Search, List<Serial>) {
     return (:failed(error), [])
   }
 
-  // A warning counts only while searches still add probes, since noise raises many false ones.
+  // A search can miss probes with no warning, so the roster waits only once a later one has added
+  // none. The warning doesn't count, since noise raises many false ones.
   new = @admit(survey.probes)
-  @rounds_before_search = if survey.lost_contact and new.size > 0 {
-    0
-  } else {
-    @settings.interval - 1
-  }
-
+  is_settled = @has_finished_a_search and new.is_empty()
+  @rounds_before_search = if is_settled { @settings.interval - 1 } else { 0 }
+  @has_finished_a_search = true
   (:finished(survey), new)
 }
 
@@ -302,7 +304,7 @@ fn Roster.admit(edit self, found: [Serial]) -> List<Serial> {
   }
 
   claim every member in @members { (old self).starts_with(member) }
-  claim @settings == old @settings and @rounds_before_search == old @rounds_before_search
+  claim identical(self, Roster { ..old self, members: @members })
 
   new = found.filter(probe => @position_of(probe) is none)
   prove is_rising(new) and every probe in new {
@@ -324,7 +326,7 @@ spec fn has_no_repeats(members: [Member]) -> Bool {
 
 // The part of a round that follows its search.
 fn Roster.read_all(edit self) -> Report {
-  claim @settings == old @settings and @rounds_before_search == old @rounds_before_search
+  claim identical(self, Roster { ..old self, members: @members })
   claim @probes() == (old self).probes()
   claim result.probes.map(status => status.serial) == @probes()
   claim find_probes never called

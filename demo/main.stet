@@ -21,10 +21,10 @@ fn schedule_events(edit silo: Silo, round: Int, probes: [Probe]) {
   snapped = probes[2..5]
   match round {
     // A motor starts, which costs a second try but no temperature.
-    2 => silo.schedule(89, :short(4))
+    3 => silo.schedule(89, :short(4))
 
     // A cable snaps, and later all but one of its probes are mended.
-    3 => for probe in snapped { silo.schedule(0, :unplug(probe.serial)) }
+    4 => for probe in snapped { silo.schedule(0, :unplug(probe.serial)) }
     7 => for probe in snapped[1..] { silo.schedule(0, :plug(probe)) }
 
     // A probe is added, and has to wait for the next search.

@@ -79,19 +79,23 @@ fn run_rounds(probes: [Probe]) {
   check(first.probes.map(status => status.serial) == serials, "each is reported once")
   check(silo.resets == 2 * probes.size, "one pass and one reading per probe")
 
-  silo.schedule(0, :short(1001))
   second = with Wire = edit silo { roster.run_round() }
-  check(second.lost == serials, "a long short loses them all")
+  check(second.search == first.search and second.new.is_empty(), "a second search adds none")
+  check(silo.resets == 4 * probes.size, "it costs as much as the first")
 
+  silo.schedule(0, :short(1001))
   third = with Wire = edit silo { roster.run_round() }
-  check(third.back == serials, "they all come back")
+  check(third.lost == serials, "a long short loses them all")
+
+  fourth = with Wire = edit silo { roster.run_round() }
+  check(fourth.back == serials, "they all come back")
   check(
-    third.probes.map(status => status.reading)
+    fourth.probes.map(status => status.reading)
       == probes.map(probe => Reading.temperature(probe.temperature)),
     "each reading is right",
   )
-  check(silo.resets == 3 * probes.size + 1001, "one more reading per probe")
-  Console.print("roster: ran three rounds in {Clock.monotonic() - start}")
+  check(silo.resets == 5 * probes.size + 1001, "one more reading per probe")
+  Console.print("roster: ran four rounds in {Clock.monotonic() - start}")
 
   forgetting = Clock.monotonic()
   for serial in serials { roster.forget(serial) }

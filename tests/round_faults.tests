@@ -13,7 +13,7 @@ test "with two tries, a short of max_retries ticks costs no probe its temperatur
   ticks = each(1, 2, 3, 20, 108, 109, 110, 250, 1000)
   force_search = each(false, true)
   var known = Site([1, 2], settings: Settings { tries: 2, max_retries: ticks })
-  _ = known.run_round()
+  known.settle([1, 2])
   for tick in 0..2 * ticks_per_reading + if force_search { 2 * ticks_per_pass } else { 0 } {
     var site = copy known
     site.silo.schedule(tick, :short(ticks))
@@ -39,8 +39,11 @@ test "nor does it when another probe is gone, and this one is a miss from being 
 test "a healthy round costs one reading per probe, and its search" (probes: Set<ProbeId>) {
   ids = probes.keys().sorted()
   var site = Site(ids, saved: ids)
-  expect site.run_round().probes == all_read(ids)
-  expect site.cost == (max(ids.size, 1) + ids.size, (202 + 108) * ids.size)
+  for _ in 1..=2 {
+    expect site.run_round().probes == all_read(ids)
+    expect site.cost == (max(ids.size, 1) + ids.size, (202 + 108) * ids.size)
+  }
+
   expect site.run_round().probes == all_read(ids)
   expect site.cost == (max(ids.size, 1), 108 * ids.size)
 }
@@ -49,7 +52,7 @@ test "whenever a probe drops out, its old temperature isn't given as this round'
   warmer = Temperature { hundredths: 3000 }
   for tick in 0..=ticks_per_reading {
     var site = Site([1])
-    _ = site.run_round()
+    site.settle([1])
     site.unplug(1)
     site.silo.schedule(0, :plug(Probe { serial: Serial(1).bits, temperature: warmer }))
     site.unplug(1, tick)
@@ -82,5 +85,5 @@ test "the largest settings don't overflow" {
   most = Int.max_value()
   settings = Settings { interval: most, tries: most, patience: most, max_retries: 1 << 56 }
   var site = Site([1], settings: settings)
-  for _ in 0..2 { expect site.run_round().probes == all_read([1]) }
+  for _ in 1..=3 { expect site.run_round().probes == all_read([1]) }
 }

@@ -43,6 +43,7 @@ test "a saved probe can be lost without ever being read, and a forgotten one is 
   }
 
   expect site.cost == (7, 944)
+  expect site.run_round().search == :finished(survey_of([1, 2]))
 
   for serial in serials([9, 1, 7]) { site.roster.forget(serial) }
   expect site.run_round() == quiet_round([2])

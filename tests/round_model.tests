@@ -22,7 +22,8 @@ fn Model.is_search_due(self) -> Bool {
   @readings.is_empty()
     or @rounds.size - latest == @settings.interval
     or previous.search is :failed(_)
-    or (previous.search is :finished(survey) and survey.lost_contact and previous.new.size > 0)
+    or previous.new.size > 0
+    or @rounds.find_where(round => round.search is :finished(_)) == @rounds.size - 1
 }
 
 fn Model.misses(self, id: ProbeId) -> Size {

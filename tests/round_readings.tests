@@ -59,7 +59,7 @@ test "an answered reset starts the count of shorted ones over, even if its readi
 
 test "a silent reset is a try, and starts the count over too" {
   var site = Site([1], settings: Settings { tries: 2, max_retries: 2 })
-  _ = site.run_round()
+  site.settle([1])
   site.unplug(1)
   site.silo.schedule(0, :short(2))
   site.silo.schedule(3, :short(2))

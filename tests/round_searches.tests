@@ -6,28 +6,65 @@ import probefinder/simulator { Probe }
 import ./helpers { batch_id, batch_ids, ids_up_to, serials, survey_of }
 import ./site { Site, all_read, quiet_round, searched_round }
 
-test "the first round searches, and a later probe waits for the eleventh" {
+// Runs these rounds, which have to be the site's next, and returns those that searched.
+fn rounds_that_search(edit site: Site, from: Int, to: Int) -> List<Int> {
+  var rounds = List<Int>()
+  for round in from..=to {
+    if site.run_round().search != :skipped { rounds.push(round) }
+  }
+
+  rounds
+}
+
+test "a healthy silo is searched in the first two rounds, and then in every tenth" {
+  var site = Site(ids_up_to(36), saved: ids_up_to(each<ProbeId>(0, 36)))
+  expect rounds_that_search(edit site, from: 1, to: 22) == [1, 2, 12, 22]
+}
+
+test "after its first two searches, any healthy silo has one in every interval" (
+  first: ProbeId,
+  others: Set<ProbeId>,
+  saved: List<ProbeId>,
+) {
+  interval = each(1, 2, 3, 7)
+  ids = others.union(Set.of([first])).keys()
+  var site = Site(ids, saved, Settings { interval })
+  expect rounds_that_search(edit site, from: 1, to: 2 + 2 * interval)
+    == [1, 2, 2 + interval, 2 + 2 * interval]
+}
+
+test "the first two rounds search, and a later probe waits for the twelfth" {
   var site = Site(ids_up_to(36))
   expect site.run_round() == searched_round(ids_up_to(36), new: ids_up_to(36))
   expect site.cost == (72, 11_160)
+  expect site.run_round() == searched_round(ids_up_to(36), new: [])
 
   site.plug(40)
-  for _ in 2..=10 {
+  for _ in 3..=11 {
     expect site.run_round() == quiet_round(ids_up_to(36))
     expect site.cost == (36, 3888)
   }
 
   expect site.run_round() == searched_round(ids_up_to(36) + [40], new: [40])
   expect site.cost == (74, 11_470)
+  expect rounds_that_search(edit site, from: 13, to: 23) == [13, 23]
 }
 
 test "a search that the caller asks for starts the interval over" {
+  var site = Site(ids_up_to(36))
+  expect rounds_that_search(edit site, from: 1, to: 4) == [1, 2]
+  expect site.run_round(force_search: true) == searched_round(ids_up_to(36), new: [])
+  expect rounds_that_search(edit site, from: 6, to: 15) == [15]
+}
+
+test "a search that the caller asks for is followed by another if it adds a probe" {
   ids = ids_up_to(36) + [40]
   var site = Site(ids_up_to(36))
-  _ = site.run_round()
+  site.settle(ids_up_to(36))
   site.plug(40)
   expect site.run_round(force_search: true) == searched_round(ids, new: [40])
-  for _ in 3..=11 { expect site.run_round() == quiet_round(ids) }
+  expect site.run_round() == searched_round(ids, new: [])
+  for _ in 5..=13 { expect site.run_round() == quiet_round(ids) }
   expect site.run_round() == searched_round(ids, new: [])
 }
 
@@ -36,15 +73,11 @@ test "with an interval of 1, every round searches" {
   for _ in 1..=3 { expect site.run_round() == searched_round([1], new: []) }
 }
 
-// The whole cable is out for one tick, after the search's third pass.
-fn site_with_outage(saved: [ProbeId]) -> Site {
-  var site = Site(ids_up_to(36), saved)
-  site.drop_out(ids_up_to(36), tick: 609)
-  site
-}
+const after_third_pass = 609
 
 test "a search that warns and adds a probe is followed by another" {
-  var site = site_with_outage(saved: [])
+  var site = Site(ids_up_to(36))
+  site.drop_out(ids_up_to(36), tick: after_third_pass)
   expect site.run_round() == Report {
     search: :finished(survey_of([1, 2, 3], lost_contact: true)),
     probes: all_read([1, 2, 3]),
@@ -53,11 +86,14 @@ test "a search that warns and adds a probe is followed by another" {
 
   expect site.cost == (7, 930)
   expect site.run_round() == searched_round(ids_up_to(36), new: ids_up_to(36)[3..])
+  expect site.run_round() == searched_round(ids_up_to(36), new: [])
   expect site.run_round() == quiet_round(ids_up_to(36))
 }
 
-test "a search that warns and adds no probe isn't followed by another" {
-  var site = site_with_outage(saved: ids_up_to(36))
+test "a later search that warns and adds no probe isn't followed by another" {
+  var site = Site(ids_up_to(36))
+  expect rounds_that_search(edit site, from: 1, to: 11) == [1, 2]
+  site.drop_out(ids_up_to(36), tick: after_third_pass)
   expect site.run_round() == Report {
     search: :finished(survey_of([1, 2, 3], lost_contact: true)),
     probes: all_read(ids_up_to(36)),
@@ -65,6 +101,7 @@ test "a search that warns and adds no probe isn't followed by another" {
 
   expect site.cost == (40, 4494)
   expect site.run_round() == quiet_round(ids_up_to(36))
+  expect rounds_that_search(edit site, from: 14, to: 22) == [22]
 }
 
 test "a failed search adds nothing, stops no reading and is followed by another" {
@@ -76,6 +113,14 @@ test "a failed search adds nothing, stops no reading and is followed by another"
   }
 }
 
+test "the first search to succeed is followed by another, even if one failed before it" {
+  var site = Site([1, 2, 3], saved: [1, 2, 3])
+  site.silo.schedule(0, :short(1001))
+  expect site.run_round() == Report { search: :failed(:shorted), probes: all_read([1, 2, 3]) }
+  expect site.cost == (1004, 324)
+  expect rounds_that_search(edit site, from: 2, to: 13) == [2, 3, 13]
+}
+
 test "an empty roster searches every round, and a refused number never joins it" {
   var site = Site([])
   expect site.run_round() == searched_round([], new: [])
@@ -84,20 +129,18 @@ test "an empty roster searches every round, and a refused number never joins it"
   damaged = Serial(6).bits ^ 1
   site.plug(5)
   site.silo.schedule(0, :plug(Probe { serial: damaged }))
-  expect site.run_round() == Report {
-    search: :finished(Survey { probes: serials([5]), refused: [damaged] }),
-    probes: all_read([5]),
-    new: serials([5]),
-  }
-
+  survey = Survey { probes: serials([5]), refused: [damaged] }
+  searched = Report { search: :finished(survey), probes: all_read([5]) }
+  expect site.run_round() == Report { ..searched, new: serials([5]) }
   expect site.cost == (3, 512)
+  expect site.run_round() == searched
   expect site.run_round() == quiet_round([5])
   expect site.cost == (1, 108)
 }
 
 test "forgetting the last probe makes the next round search" {
   var site = Site([1])
-  _ = site.run_round()
+  site.settle([1])
   site.roster.forget(Serial(1))
   expect site.run_round() == searched_round([1], new: [1])
 }
@@ -115,6 +158,7 @@ test "only its batch's probes join a roster, and a saved one of another batch is
   expect site.run_round()
     == Report { ..searched_round(two, new: two), probes: all_read(saved + two) }
   expect site.cost == (5, 728)
+  expect site.run_round().search == :finished(survey_of(two))
 
   site.plug(batch_id(2, 3))
   site.plug(batch_id(3, 2))
@@ -134,6 +178,7 @@ test "an empty roster searches every round until its batch is wired up" {
   ids = [batch_id(2, 1)]
   site.plug(ids[0])
   expect site.run_round() == searched_round(ids, new: ids)
+  expect site.run_round() == searched_round(ids, new: [])
   expect site.run_round() == quiet_round(ids)
 }
 

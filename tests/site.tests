@@ -20,11 +20,16 @@ pub fn Site.new(ids: [ProbeId], saved: [ProbeId] = [], settings: Settings = Sett
   Site { roster: Roster(serials(saved), settings), silo: Silo(ids.map(id => grain_probe(id))) }
 }
 
-// Probes 1, 2 and 3, after a healthy first round.
+// Probes 1, 2 and 3, on a roster that has settled.
 pub fn known_site(settings: Settings = Settings {}) -> Site {
   var site = Site([1, 2, 3], settings: settings)
-  expect site.run_round().probes == all_read([1, 2, 3])
+  site.settle([1, 2, 3])
   site
+}
+
+// Runs the two rounds in which a new roster searches, each of which has to read just these probes.
+pub fn Site.settle(edit self, ids: [ProbeId]) {
+  for _ in 1..=2 { expect @run_round().probes == all_read(ids) }
 }
 
 pub fn Site.run_round(edit self, force_search: Bool = false) -> Report {
