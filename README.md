@@ -21,7 +21,21 @@ fn main() {
   for round in 1..=4 {
     report = with Wire = edit silo { roster.run_round() }
     Console.print("Round {round}")
-    if report.search is :failed(error) { Console.print("The search failed: {error}") }
+    match report.search {
+      :skipped => {}
+      :failed(error) => Console.print("The search failed: {error}")
+      :finished(survey) => {
+        if survey.lost_contact {
+          Console.print("The search lost contact, so it may have missed probes")
+        }
+
+        // A probe with a damaged serial number is never read, so this is the only sign of it.
+        for bits in survey.refused {
+          Console.print("0x{bits.hex(1)} is refused, since it failed its checksum")
+        }
+      }
+    }
+
     for serial in report.new { Console.print("{serial} is new") }
     for status in report.probes {
       match status.reading {
@@ -65,6 +79,8 @@ A search for a batch reports only that batch's probes, and on a healthy wire it 
 **A batch that isn't wired up is no fault.** On a healthy wire, both lists are empty and there's no warning, for at most one pass.
 
 A roster with a batch searches only for that batch, so no other's probes can join. Saved probes of any batch stay on it, and are read like the rest.
+
+**Damage in a serial number's first 16 bits hides that probe from its own batch's roster.** The number then names another batch, so that roster doesn't even list it as refused. A search with no batch shows it in `refused`, so run one now and then.
 
 ## Rounds
 **A probe can join the roster only when a round searches.** So one that's plugged in later goes unread until the next search, which may be `interval` rounds away. To search now, call `roster.run_round(force_search: true)`.

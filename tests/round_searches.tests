@@ -1,6 +1,6 @@
 // When a round searches, and who joins the roster.
 
-import probefinder { ProbeId, Serial, Survey }
+import probefinder { ProbeId, Serial, Survey, Wire, find_probes }
 import probefinder/roster { Report, Settings }
 import probefinder/simulator { Probe }
 import ./helpers { batch_id, batch_ids, ids_up_to, serials, survey_of }
@@ -169,6 +169,18 @@ test "only its batch's probes join a roster, and a saved one of another batch is
   expect site.run_round(force_search: true)
     == Report { ..searched_round(three, new: [batch_id(2, 3)]), probes: all_read(saved + three) }
   expect site.cost == (7, 1038)
+}
+
+test "damage in the first 16 bits hides a probe from its batch's roster, but not from a full search" {
+  place = each(0..64)
+  damaged = Serial(batch_id(2, 2)).bits ^ (u64(1) << place)
+  var site = Site([], settings: Settings { batch: 2 })
+  site.silo.schedule(0, :plug(Probe { serial: damaged }))
+
+  shown = Survey { refused: [damaged] }
+  expect site.run_round()
+    == Report { search: :finished(if place < 48 { shown } else { Survey {} }) }
+  with Wire = edit site.silo { expect find_probes() == shown }
 }
 
 test "an empty roster searches every round until its batch is wired up" {
