@@ -9,10 +9,10 @@ In a search for a batch, the probes that rules 1, 6, 7 and 8 count are that batc
 1. Every probe that stays connected throughout a search is reported, however many others vanish.
 2. No probe is reported twice.
 3. A serial number or a reading that fails its checksum is refused.
-4. A silent or shorted wire is never mistaken for a probe, or for a temperature, and nor is a dropout together with one short.
+4. A silent or shorted wire is never mistaken for a probe, or for a temperature, and nor is a dropout together with one short. A dropout, like the silence, is one that lasts until the next reset.
 5. A search always ends, whatever the wire does.
 6. A healthy wire costs one pass per probe, and never raises `lost_contact`.
-7. If the whole cable drops out at any tick after a reset was answered, and nothing else goes wrong, the search either reports every probe or raises `lost_contact`.
+7. If the whole cable drops out at any tick after a reset was answered, the dropout lasts until the next reset, and nothing else goes wrong, the search either reports every probe or raises `lost_contact`.
 8. One short of at most `max_retries` ticks never fails a search that has passes to spare, and never hides a connected probe.
 9. Every round ends, and reports each probe on the roster exactly once.
 10. Only forgetting takes a probe off the roster.

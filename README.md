@@ -153,7 +153,7 @@ Two phrases have a narrow meaning here:
 - A probe *stays connected* if no reset meets silence, and the wire is low in every slot in which that probe should pull it.
 - A probe or the cable *drops out* if it goes quiet and stays quiet at least until the next reset. A probe that's plugged in waits for a reset too. The simulator's probes do both.
 
-**A briefer break can go unnoticed.** If probes lose contact and then answer again before the next reset, a search can leave them out with no warning, even if the break was in the whole cable. It can also list a refused serial number that no probe has.
+**A briefer break can go unnoticed.** If probes lose contact and then answer again before the next reset, a search can leave them out with no warning, even if the break was in the whole cable. It can also list a refused serial number that no probe has. In a reading, such a break can, rarely, give a wrong temperature too, whose checksum happens to be right.
 
 **A search**
 
