@@ -82,6 +82,8 @@ A roster with a batch searches only for that batch, so no other's probes can joi
 
 **Damage in a serial number's first 16 bits hides that probe from its own batch's roster.** The number then names another batch, so that roster doesn't even list it as refused. A search with no batch shows it in `refused`, so run one now and then.
 
+**Whoever shares a wire has to take turns, a whole round, search or reading at a time.** Locking each reset and slot isn't enough, since every probe hears them all, whatever its batch, so one caller's break into another's exchange. Searches then fail or lack probes, sometimes with no warning, readings fail, and a roster can go without most of its probes however often it searches. Run the rosters one after another, or if cores share a locked wire, hold it for each round with `atomic Wire { roster.run_round() }`.
+
 ## Rounds
 **A probe can join the roster only when a round searches.** So one that's plugged in later goes unread until the next search, which may be `interval` rounds away. To search now, call `roster.run_round(force_search: true)`.
 
@@ -210,6 +212,8 @@ The proofs stop at the port. Whatever puts a probe's exact levels on the wire is
 - Whatever happened in a roster's first round, a healthy second with passes to spare reads every undamaged probe that the roster searches for.
 - On a healthy wire whose probes don't change, a roster that finds probes searches unasked only in rounds 1 and 2, and then once every interval.
 - The rest of a round's rules for reading: their order, that a probe gets no more than its tries, which error it's left with, that shorted resets count only in a row and apart from the search's, and that giving up on them costs no more bus time. Whole seasons are compared with a plain version, report by report and in bus time.
+- Rosters on several cores that take turns at one wire, a round at a time, each find and read their whole batch.
+- The example at the top prints each refused number, and says when a search failed or lost contact. test/readme.sh runs it.
 - The defaults for `interval`, `tries`, `patience` and `batch`.
 - Which error a failed reading gives, such as `:no_answer` for a probe that drops out at any tick.
 - Up to three wrong bits in a serial number or a reading are caught. Like any 16-bit checksum, it passes about one in 65,536 messages that are garbled at random.
