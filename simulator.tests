@@ -77,3 +77,34 @@ test "a short holds the wire low for its ticks" with Wire = Silo([]) {
   expect Wire.reset() == :shorted
   expect read_pair() == (false, true)
 }
+
+// Each step either resets the wire, or schedules its one probe to come or go. The delays are short,
+// so that many events are due together, even some that were scheduled at different times.
+type Delay = Int where 0 <= it <= 3
+type Step = reset | come(Delay) | go(Delay)
+
+test "events happen at their ticks, and those due together in the order of scheduling" (
+  steps: List<Step>,
+) {
+  // Whether the probe is there after each tick's last event.
+  var outcomes = Map<Int, Bool>(), is_there = false
+  with Wire = Silo([]) {
+    for step in steps + steps + List.filled(4, Step.reset) {
+      now = Wire.ticks()
+      match step {
+        :come(delay) => {
+          Wire.schedule(delay, :plug(Probe { serial: 0 }))
+          outcomes[now + delay] = true
+        }
+        :go(delay) => {
+          Wire.schedule(delay, :unplug(0))
+          outcomes[now + delay] = false
+        }
+        :reset => {
+          is_there = outcomes.get(now) else is_there
+          expect Wire.reset() == if is_there { :present } else { :silent }
+        }
+      }
+    }
+  }
+}
