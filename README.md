@@ -64,7 +64,7 @@ demo/main.stet watches a silo for a dozen rounds, in which several things go wro
 | `serial.batch()` | Returns its `Batch`, from 0 to 65,535. |
 | `Wire` | The port that the driver uses. To drive another bus, provide its `reset()` and `slot(level)`. Neither may sleep or wait for a device. |
 | `Silo(probes)` | A simulated `Wire`. It counts bus time in `resets` and `slots`, each of which is one tick. |
-| `silo.schedule(after, event)` | After that many ticks, does `:unplug(bits)`, `:plug(probe)` or `:short(ticks)`. |
+| `silo.schedule(after, event)` | After that many ticks, does `:unplug(bits)`, `:plug(probe)` or `:short(ticks)`. Events may be scheduled in any order, and those due together happen in the order in which they were scheduled. |
 
 ## Batches
 Several silos often share one wire, and each silo's probes come from one factory *batch*, which is the highest 16 bits of their ids.
@@ -199,12 +199,13 @@ When it fails:
 **All three**
 - A `Serial`'s batch is the highest 16 bits of its id.
 - Every `Serial` has passed its checksum, and both checksums are CRC-16/CCITT-FALSE, as defined a bit at a time.
-- Nothing panics, unless a caller passes a number outside its type, such as an id of over 48 bits or an `interval` of 0, or a probe's count of misses or the simulator's count of resets or slots passes 2^56. Those are checked at run time.
+- Nothing panics, unless a caller passes a number outside its type, such as an id of over 48 bits or an `interval` of 0, or a probe's count of misses or the simulator's count of resets, slots or events passes 2^56. Those are checked at run time.
 
 The proofs stop at the port. Whatever puts a probe's exact levels on the wire is taken for that probe. So two shorts in one reading, or two probes with one serial number, can give a wrong temperature whose checksum happens to be right, and several shorts in a search can invent a serial number, which is nearly always refused.
 
 ## What's only tested
 - The simulator's probes behave as transcript.stet says, so its runs meet the conditions above. It also agrees, slot by slot, with a plain simulator in which each probe listens for itself.
+- The simulator's events happen at their ticks, and those due together happen in the order in which they were scheduled. test/season.stet schedules half a million in each of several orders, in about 50 ms each.
 - `max_passes` is 100,000 by default, and a search finds that many probes. `max_retries` is 1,000 by default.
 - The exact rule for `lost_contact`, beyond the cases above, such as the warning for a branch that only some probes have left. It's compared with a plain version that sees only the wire.
 - One short during a search invents no probe, even if a probe drops out too. A pass in which a 0 didn't get through costs one more pass.

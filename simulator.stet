@@ -19,7 +19,12 @@ pub type Event =
   | plug(Probe)  // Connects a probe, which keeps quiet until the next reset.
   | short(Size)  // Holds the wire low for this many ticks.
 
-type Scheduled { tick: Int, event: Event }
+// `number` is how many events had been scheduled before this one.
+type Scheduled { tick: Int, number: Size, event: Event }
+
+fn happens_before(one: Scheduled, other: Scheduled) -> Bool {
+  (one.tick, one.number) < (other.tick, other.number)
+}
 
 // All the probes that are still listening have heard the same bits, so they share one phase.
 type Phase =
@@ -47,8 +52,9 @@ pub type Silo {
   arrivals: List<Probe> = [],
   shorted_until: Int = 0,
 
-  // The next event is the last in the list.
-  scheduled: List<Scheduled> = [],
+  // The events that are still to come, and how many there have ever been.
+  scheduled: Heap<Scheduled> = Heap(),
+  event_count: Size = 0,
 
   // The bus time that has been used. Each pass of a search begins with one reset.
   pub readonly resets: Size = 0,
@@ -62,11 +68,8 @@ pub fn Silo.new(probes: [Probe]) -> Silo {
 // Makes the event happen once the wire has been used for `after` more ticks. Events that are due
 // together happen in the order in which they were scheduled.
 pub fn Silo.schedule(edit self, after: Size, event: Event) {
-  tick = @ticks() + after
-  @scheduled.insert(@scheduled.partition_point(other => other.tick > tick), Scheduled {
-    tick,
-    event,
-  })
+  @scheduled.push(Scheduled { tick: @ticks() + after, number: @event_count, event }, happens_before)
+  @event_count += 1
 }
 
 pub fn Silo.ticks(self) -> Int { @resets + @slots }
@@ -92,8 +95,9 @@ pub Silo is Wire {
 fn Silo.is_shorted(self) -> Bool { @ticks() < @shorted_until }
 
 fn Silo.run_due_events(edit self) {
-  while @scheduled.last() is some(next) and next.tick <= @ticks() {
-    match @scheduled.remove(@scheduled.size - 1).event {
+  while @scheduled.peek() is some(next) and next.tick <= @ticks() {
+    @scheduled.pop(happens_before)
+    match next.event {
       :unplug(serial) => @unplug(serial)
       :plug(probe) => @arrivals.push(probe)
       :short(ticks) => @shorted_until = max(@shorted_until, @ticks() + ticks)
