@@ -1,7 +1,7 @@
 # Notes
 
 ## Open questions
-- It shouldn't matter to a search for a batch if another batch's branch empties. But suppose that the wire has none of the batch, and the only probes that are answering the pass drop out before it has made sure of that. The driver can't tell this from a cable that dropped out and hid the batch, so it keeps rule 7 and warns. Is that warning acceptable? Avoiding it would take a second reset, or an exception to rule 7.
+None.
 
 ## Rules that must always hold
 In a search for a batch, the probes that rules 1, 6, 7 and 8 count are that batch's.
@@ -23,6 +23,7 @@ In a search for a batch, the probes that rules 1, 6, 7 and 8 count are that batc
 15. On a healthy wire that has none of the batch, a search gives two empty lists and no warning, for at most one pass.
 16. Whatever the wire did in a roster's first round, its second searches. If the wire is healthy then, and there are passes to spare, that round reads every undamaged probe that the roster searches for.
 17. On a healthy wire whose probes don't change, a roster that finds probes searches unasked only in rounds 1 and 2, and then once every interval.
+18. The simulator's events happen at their ticks, and those due together happen in the order in which they were scheduled.
 
 ## Other rules
 - A shorted reset doesn't count as answered, so silence after only those is an empty wire.
@@ -37,5 +38,5 @@ In a search for a batch, the probes that rules 1, 6, 7 and 8 count are that batc
 - Each round's readings start their count of shorted resets at 0, even if the round before gave up on a short.
 - A search that failed, or that the caller asked for, starts the interval over like any other.
 - A search that warns, or finds nothing, still counts as a roster's first to succeed.
-- Forgetting a probe doesn't move the next search, unless it leaves the roster empty.
+- Forgetting a probe doesn't move the next search, unless it leaves the roster empty. If it's still connected, that search adds it like any new probe, and so is repeated.
 - A roster that starts from saved serial numbers knows nothing else of them, so none is lost or has a latest temperature.

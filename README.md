@@ -82,7 +82,7 @@ A roster with a batch searches only for that batch, so no other's probes can joi
 
 **Damage in a serial number's first 16 bits hides that probe from its own batch's roster.** The number then names another batch, so that roster doesn't even list it as refused. A search with no batch shows it in `refused`, so run one now and then.
 
-**Whoever shares a wire has to take turns, a whole round, search or reading at a time.** Locking each reset and slot isn't enough, since every probe hears them all, whatever its batch, so one caller's break into another's exchange. Searches then fail or lack probes, sometimes with no warning, readings fail, and a roster can go without most of its probes however often it searches. Run the rosters one after another, or if cores share a locked wire, hold it for each round with `atomic Wire { roster.run_round() }`.
+**Whoever shares a wire has to take turns, a whole round, search or reading at a time.** Locking each reset and slot isn't enough. Every probe hears them all, whatever its batch, so callers spoil each other's exchanges. Searches then fail or lack probes, sometimes with no warning, readings fail, and a roster can go without most of its probes however often it searches. Run the rosters one after another, or if cores share a locked wire, hold it for each round with `atomic Wire { roster.run_round() }`.
 
 ## Rounds
 **A probe can join the roster only when a round searches.** So one that's plugged in later goes unread until the next search, which may be `interval` rounds away. To search now, call `roster.run_round(force_search: true)`.
