@@ -3,7 +3,9 @@
 import probefinder { Presence, ProbeId, Serial, Survey, Wire, find_probes }
 import random
 import probefinder/simulator { Silo }
-import ./helpers { Mishap, Spot, batch_id, batch_ids, batches_near_spots, ids_in, probe, silo_of }
+import ./helpers {
+  Mishap, Spot, batch_id, batch_ids, batches_near_spots, ids_in, probe, silo_of, survey_of,
+}
 
 // A reset, the command, three slots for each bit, and the sign-off.
 const ticks_per_pass = 1 + 8 + 3 * 64 + 2
@@ -51,6 +53,15 @@ test "a probe that leaves and comes back isn't reported twice" {
       steady: List<ProbeId> = [0, 1, 2]
       expect_survivors(find_probes(), steady.filter(id => id != flapping), [flapping])
     }
+  }
+}
+
+// The rule is only that such a probe may be reported or not.
+test "of the probes that are plugged in after the first pass, those still ahead are found" {
+  with Wire = silo_of([2, 4, 6]) {
+    for id in [1, 3, 5, 7] { Wire.schedule(ticks_per_pass, :plug(probe(u64(id)))) }
+    expect find_probes() == survey_of([2, 4, 5, 6, 7])
+    expect (Wire.resets, Wire.slots) == (5, 1010)
   }
 }
 

@@ -37,6 +37,13 @@ test "a pass starts the count of setbacks over" {
   expect (Wire.resets, Wire.slots) == (2036, 7272)
 }
 
+test "a short that begins and ends within another changes nothing" with Wire = silo_of([1]) {
+  Wire.schedule(0, :short(10))
+  Wire.schedule(2, :short(3))
+  expect find_probes() == survey_of([1])
+  expect (Wire.resets, Wire.slots) == (11, 202)
+}
+
 test "a search with no passes doesn't touch the wire" {
   Wire.schedule(0, :short(1))
   expect find_probes(max_passes: 0) fails :too_many_passes(0)

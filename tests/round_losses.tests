@@ -3,8 +3,11 @@
 import probefinder { Serial, Temperature }
 import probefinder/roster { Report, Settings, Status }
 import probefinder/simulator { Probe }
-import ./helpers { serials, survey_of }
-import ./site { Site, all_read, grain_probe, known_site, missed, quiet_round, was_read }
+import ./helpers { ids_up_to, serials, survey_of }
+import ./site {
+  Site, all_read, grain_probe, known_site, missed, never_read, quiet_round, searched_round,
+  was_read,
+}
 
 test "a probe is lost at its third miss, gets one try after that, and comes back" {
   var site = known_site()
@@ -37,7 +40,7 @@ test "a saved probe can be lost without ever being read, and a forgotten one is 
   expect site.roster.probes() == serials([2, 9])
   expect site.run_round() == Report {
     search: :finished(survey_of([1, 2])),
-    probes: all_read([1, 2]) + [Status { ..missed(9, :no_answer, is_lost: true), last_good: none }],
+    probes: all_read([1, 2]) + [never_read(9, is_lost: true)],
     new: serials([1]),
     lost: serials([9]),
   }
@@ -49,6 +52,25 @@ test "a saved probe can be lost without ever being read, and a forgotten one is 
   expect site.run_round() == quiet_round([2])
   expect site.cost == (1, 108)
   expect site.run_round(force_search: true).new == serials([1])
+}
+
+test "saved probes are lost on an empty wire, and come back with no search" {
+  var site = Site([], saved: [1, 2])
+  for round in 1..=4 {
+    expect site.run_round() == Report {
+      search: if round <= 2 { :finished(survey_of([])) } else { :skipped },
+      probes: [never_read(1, round, round >= 3), never_read(2, round, round >= 3)],
+      lost: if round == 3 { serials([1, 2]) } else { [] },
+    }
+
+    expect site.cost == ([7, 7, 6, 2][round - 1], 0)
+  }
+
+  for id in ids_up_to(3) { site.plug(id) }
+  expect site.run_round() == Report { ..quiet_round([1, 2]), back: serials([1, 2]) }
+  expect site.cost == (2, 216)
+  for _ in 6..=11 { expect site.run_round() == quiet_round([1, 2]) }
+  expect site.run_round() == searched_round([1, 2, 3], new: [3])
 }
 
 test "one probe can be both new and lost" {
@@ -94,7 +116,7 @@ test "forgetting a probe forgets its history" {
   site.unplug(1, tick: 609)
   expect site.run_round(force_search: true) == Report {
     search: :finished(survey_of([1, 2, 3])),
-    probes: [Status { ..missed(1, :no_answer), last_good: none }] + all_read([2, 3]),
+    probes: [never_read(1)] + all_read([2, 3]),
     new: serials([1]),
   }
 }

@@ -4,7 +4,7 @@ import probefinder { ProbeId, Serial, Survey, Wire, find_probes }
 import probefinder/roster { Report, Settings }
 import probefinder/simulator { Probe }
 import ./helpers { batch_id, batch_ids, ids_up_to, serials, survey_of }
-import ./site { Site, all_read, quiet_round, searched_round }
+import ./site { Site, all_read, known_site, quiet_round, searched_round }
 
 // Runs these rounds, which have to be the site's next, and returns those that searched.
 fn rounds_that_search(edit site: Site, from: Int, to: Int) -> List<Int> {
@@ -121,6 +121,16 @@ test "the first search to succeed is followed by another, even if one failed bef
   expect rounds_that_search(edit site, from: 2, to: 13) == [2, 3, 13]
 }
 
+test "a later search that fails is followed by another, from which the interval counts" {
+  var site = known_site()
+  expect rounds_that_search(edit site, from: 3, to: 11) == []
+  site.silo.schedule(0, :short(1001))
+  expect site.run_round() == Report { search: :failed(:shorted), probes: all_read([1, 2, 3]) }
+  expect site.cost == (1004, 324)
+  expect site.run_round() == searched_round([1, 2, 3], new: [])
+  expect rounds_that_search(edit site, from: 14, to: 23) == [23]
+}
+
 test "an empty roster searches every round, and a refused number never joins it" {
   var site = Site([])
   expect site.run_round() == searched_round([], new: [])
@@ -136,6 +146,19 @@ test "an empty roster searches every round, and a refused number never joins it"
   expect site.run_round() == searched
   expect site.run_round() == quiet_round([5])
   expect site.cost == (1, 108)
+}
+
+test "a forgotten probe that's still connected waits for the interval, and is then new" {
+  var site = known_site()
+  site.roster.forget(Serial(2))
+  for _ in 3..=11 {
+    expect site.run_round() == quiet_round([1, 3])
+    expect site.cost == (2, 216)
+  }
+
+  expect site.run_round() == searched_round([1, 2, 3], new: [2])
+  expect site.cost == (6, 930)
+  expect rounds_that_search(edit site, from: 13, to: 23) == [13, 23]
 }
 
 test "forgetting the last probe makes the next round search" {

@@ -1,6 +1,6 @@
 // Searches on a wire whose probes stay put.
 
-import probefinder { ProbeId, Serial, Survey, Wire, find_probes }
+import probefinder { ProbeId, Serial, Survey, Temperature, Wire, find_probes, read_temperature }
 import probefinder/simulator { Probe, Silo }
 import ./helpers { ids_in, ids_up_to, probe, silo_of, survey_of }
 
@@ -53,9 +53,25 @@ test "a damaged serial number is refused, and hides no other probe" {
   }
 }
 
+test "damaged serial numbers are refused in rising order, and cost a pass each" {
+  with Wire = Silo([probe(2), Probe { serial: 0x33e72 }, Probe { serial: 0x11e30 }]) {
+    expect find_probes() == Survey { probes: [Serial(2)], refused: [0x11e30, 0x33e72] }
+    expect (Wire.resets, Wire.slots) == (3, 606)
+  }
+}
+
 test "serial numbers of all zeros and all ones are refused" {
   with Wire = Silo([Probe { serial: 0 }, probe(7), Probe { serial: u64.max_value() }]) {
     expect find_probes() == Survey { probes: [Serial(7)], refused: [0, u64.max_value()] }
+  }
+}
+
+test "two probes with one serial number are found as one, and can be read if they agree" {
+  twin = Probe { serial: Serial(5).bits, temperature: Temperature { hundredths: 1505 } }
+  with Wire = Silo([twin, twin]) {
+    expect find_probes() == survey_of([5])
+    expect (Wire.resets, Wire.slots) == (1, 202)
+    expect read_temperature(Serial(5)).hundredths == 1505
   }
 }
 

@@ -73,6 +73,11 @@ pub fn missed(id: ProbeId, error: ReadError, misses: Size = 1, is_lost: Bool = f
   Status { ..was_read(id), reading: :failed(error), misses, is_lost }
 }
 
+// The status of a probe that has never answered a reading.
+pub fn never_read(id: ProbeId, misses: Size = 1, is_lost: Bool = false) -> Status {
+  Status { ..missed(id, :no_answer, misses, is_lost), last_good: none }
+}
+
 pub fn all_read(ids: [ProbeId]) -> List<Status> { ids.map(id => was_read(id)) }
 
 // The report of a round that only read these probes.
