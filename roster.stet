@@ -120,6 +120,9 @@ pub fn Roster.run_round(edit self, force_search: Bool = false) -> Report uses Wi
   claim @has_finished_a_search == (old @has_finished_a_search or result.search is :finished(_))
   claim result.search.is_as_run(@settings)
 
+  // The search comes before any reading.
+  claim before find_probes(_) { read_temperature never called }
+
   // It reports each probe on the roster once.
   claim result.probes.map(status => status.serial) == @probes()
 
@@ -173,44 +176,29 @@ pub fn Roster.run_round(edit self, force_search: Bool = false) -> Report uses Wi
   claim is_rising(result.lost) and is_rising(result.back)
   claim every probe in result.lost + result.back { @probes().has(probe) }
 
-  (search, new) = @search_if_due(force_search)
-  Report { ..@read_all(), search, new }
+  var report = @search_if_due(force_search)
+
+  // The search leaves each probe with the one history that it was to begin the round with.
+  prove every member in @members {
+    every earlier: Member {
+      if earlier.serial == member.serial and (old self).starts_with(earlier) { earlier == member }
+    }
+  }
+
+  @read_all(edit report)
+  report
 }
 
-// Returns the search, and the probes that it added.
-fn Roster.search_if_due(edit self, is_forced: Bool) -> (Search, List<Serial>) {
-  claim @settings == old @settings and is_rising(result.1)
-  claim every member in @members { (old self).starts_with(member) }
-  claim if @settings.batch is some(wanted) {
-    every probe in result.1 { probe.batch() == wanted }
-  }
-
-  claim read_temperature never called
-  claim result.0.is_as_run(@settings)
-  claim (result.0 == :skipped)
-    == (not is_forced and (old @members).size > 0 and old @rounds_before_search > 0)
-  claim @rounds_before_search == (old self).wait_after(result.0, result.1)
-  claim @has_finished_a_search == (old @has_finished_a_search or result.0 is :finished(_))
-  claim find_probes.calls.size == if result.0 == :skipped { 0 } else { 1 }
-  claim every probe: Serial {
-    @probes().has(probe) == ((old self).probes().has(probe) or result.1.has(probe))
-  }
-
-  claim every probe: Serial {
-    result.1.has(probe)
-      == (result.0 is :finished(survey)
-        and survey.probes.has(probe)
-        and not (old self).probes().has(probe))
-  }
-
+// Begins a round's report, with its search and the probes that the search added.
+fn Roster.search_if_due(edit self, is_forced: Bool) -> Report {
   if not is_forced and not @members.is_empty() and @rounds_before_search > 0 {
     @rounds_before_search -= 1
-    return (:skipped, [])
+    return Report { search: :skipped }
   }
 
   survey = find_probes(@settings.max_passes, @settings.max_retries, @settings.batch) catch error {
     @rounds_before_search = 0
-    return (:failed(error), [])
+    return Report { search: :failed(error) }
   }
 
   // A search can miss probes with no warning, so the roster waits only once a later one has added
@@ -219,7 +207,7 @@ fn Roster.search_if_due(edit self, is_forced: Bool) -> (Search, List<Serial>) {
   is_settled = @has_finished_a_search and new.is_empty()
   @rounds_before_search = if is_settled { @settings.interval - 1 } else { 0 }
   @has_finished_a_search = true
-  (:finished(survey), new)
+  Report { search: :finished(survey), new }
 }
 
 // Adds the probes that aren't on the roster yet, and returns them.
@@ -250,33 +238,11 @@ fn Roster.admit(edit self, found: [Serial]) -> List<Serial> {
   new
 }
 
-// The part of a round that follows its search.
-fn Roster.read_all(edit self) -> Report {
-  claim identical(self, Roster { ..old self, members: @members })
-  claim @probes() == (old self).probes()
-  claim result.probes.map(status => status.serial) == @probes()
-  claim find_probes never called
-  claim every status in result.probes { status.had_its_tries(@settings) }
-  claim every status in result.probes { status.is_as_read() }
-  claim if read_temperature never failed _ {
-    read_temperature.calls.size == result.probes.size
-      and every status in result.probes { status.reading is :temperature(_) }
-  }
+// Reads every probe on the roster, and adds how each one stands to the round's report.
+fn Roster.read_all(edit self, edit report: Report) {
+  proved require report.probes.is_empty() and report.lost.is_empty() and report.back.is_empty()
 
-  claim every status in result.probes {
-    status.reading != :failed(:shorted) or shorted_resets() > @settings.max_retries
-  }
-
-  claim every at, status in result.probes {
-    status.follows((old @members)[at], @settings)
-      and result.lists(status, (old @members)[at], @settings)
-  }
-
-  claim @members == result.probes.map(status => status.remembered())
-  claim is_rising(result.lost) and is_rising(result.back)
-  claim every probe in result.lost + result.back { @probes().has(probe) }
-
-  var report = Report { search: :skipped }, has_given_up = false
+  var has_given_up = false
   for at, edit member in @members {
     invariant report.probes.size == at
     invariant every later in at..@members.size { @members[later] == (old @members)[later] }
@@ -285,6 +251,7 @@ fn Roster.read_all(edit self) -> Report {
     // Each probe that's done has carried on from its own history.
     invariant every done, status in report.probes {
       status.follows((old @members)[done], @settings)
+        and report.lists(status, (old @members)[done], @settings)
     }
 
     invariant every probe in report.lost {
@@ -322,8 +289,6 @@ fn Roster.read_all(edit self) -> Report {
     if status.is_lost and not was_lost { report.lost.push(member.serial) }
     if was_lost and not status.is_lost { report.back.push(member.serial) }
   }
-
-  report
 }
 
 // Returns the first temperature, or else the last error. That's :shorted only if more than
