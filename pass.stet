@@ -67,9 +67,6 @@ pub fn run(floor: u64, forks: u64, batch: Batch?) -> Pass {
 
   claim result.slots == wire_slots() and result.slots.size <= 202
   claim never uses Wire.reset
-  claim if succeeds and result.bits is not none {
-    Wire.slot(true) returned true and Wire.slot(true) returned false
-  }
 
   // A pass is spoiled just when the wire changed one of the driver's bits, which no probe does.
   claim result.is_spoiled == is_spoiled(result.slots)
@@ -384,10 +381,7 @@ fn confirm(edit exchange: Exchange, path: u64) -> u64? fails Disturbed {
 
   claim exchange.slots == old exchange.slots + wire_slots() and exchange.slots.size <= 202
   claim is_spoiled(exchange.slots) == (fails or is_spoiled(old exchange.slots))
-  claim if succeeds and result is some(bits) {
-    bits == path and Wire.slot(true) returned true and Wire.slot(true) returned false
-  }
-
+  claim if succeeds and result is some(bits) { bits == path }
   claim every serial: u64 {
     is_whole_pass(serial, exchange.slots)
       == (succeeds and result is not none and is_heard(serial, old exchange.slots))

@@ -103,12 +103,6 @@ pub fn find_probes(
       and Wire.reset.calls.size - shorted_resets() == pass.run.calls.size + 1
   }
 
-  // A wire that nothing pulls low has no probes, and nor has one that stays low.
-  claim if succeeds
-      and (Wire.slot(true) never returned false or Wire.slot(true) never returned true) {
-    result.probes.is_empty() and result.refused.is_empty()
-  }
-
   // Nothing outside the batch is reported, whatever the wire does.
   claim if succeeds and batch is some(wanted) {
     every probe in result.probes { probe.batch() == wanted }

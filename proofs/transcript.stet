@@ -61,3 +61,11 @@ pub proof fn after_command(slots: [Slot]) {
   claim every serial: u64 { is_listening(serial, slots) and is_heard(serial, slots) }
   claim not is_spoiled(slots)
 }
+
+// So no serial number is heard to the end on a wire that nothing pulls low, or that stays low.
+pub proof fn whole_pass_has_both_levels(serial: u64, slots: [Slot]) {
+  require is_whole_pass(serial, slots)
+
+  claim slots[200] == Slot { sent: true, level: true }
+  claim slots[201] == Slot { sent: true, level: false }
+}
