@@ -78,35 +78,18 @@ pub fn find_probes(
   max_retries: Size = default_max_retries,
   batch: Batch? = none,
 ) -> Survey fails SearchError uses Wire {
-  claim terminates
-  claim Wire.reset.calls.size - shorted_resets() <= max_passes
-  claim Wire.reset.calls.size <= max_passes * (max_retries + 1)
-  claim if fails :too_many_passes(_) { pass.run.calls.size == max_passes }
+  // ---- What it reports ----
 
-  // It puts up with max_retries setbacks in a row, and stops at the next, which names the error.
-  claim before Wire.reset() { setbacks_in_a_row() <= max_retries }
-  claim (fails :shorted or fails :noisy) == (setbacks_in_a_row() > max_retries)
-  claim (fails :shorted) == (last Wire.reset returned :shorted)
+  // The result has just the serial numbers that were heard to the end. So a wire that nothing pulls
+  // low has none, and nor has one that stays low.
+  claim every probe: Serial {
+    if succeeds { result.probes.has(probe) == pass.was_heard(probe.bits) }
+  }
 
-  // So it takes more than max_retries ticks of shorts to fail it that way, since each setback is a
-  // shorted reset, or a pass with a slot that the probes don't account for.
-  claim every serials: List<u64> {
-    if fails :shorted or fails :noisy {
-      shorted_resets() + pass.disturbed_passes(serials) > max_retries
+  claim every bits: u64 {
+    if succeeds {
+      result.refused.has(bits) == (pass.was_heard(bits) and Serial.from_bits(bits) is none)
     }
-  }
-
-  // Every slot belongs to a pass, and each pass directly follows a reset of its own.
-  claim never uses Wire.slot except [pass.run]
-  claim before pass.run(_) {
-    last Wire.reset returned :present
-      and Wire.reset.calls.size - shorted_resets() == pass.run.calls.size + 1
-  }
-
-  // Nothing outside the batch is reported, whatever the wire does.
-  claim if succeeds and batch is some(wanted) {
-    every probe in result.probes { probe.batch() == wanted }
-      and every bits in result.refused { is_in_batch(bits, wanted) }
   }
 
   // Every probe of the batch that stays connected is reported, whatever else happens on the wire.
@@ -129,6 +112,27 @@ pub fn find_probes(
     }
   }
 
+  // No probe is reported twice.
+  claim if succeeds {
+    is_rising(result.probes.map(probe => probe.bits)) and is_rising(result.refused)
+  }
+
+  // Nothing outside the batch is reported, whatever the wire does.
+  claim if succeeds and batch is some(wanted) {
+    every probe in result.probes { probe.batch() == wanted }
+      and every bits in result.refused { is_in_batch(bits, wanted) }
+  }
+
+  // If only these probes touch the wire, however they come and go, it invents no other.
+  claim every serials: List<u64> {
+    if succeeds and pass.saw_only(serials) {
+      every probe in result.probes { serials.has(probe.bits) }
+        and every bits in result.refused { serials.has(bits) }
+    }
+  }
+
+  // ---- When it warns ----
+
   // If the whole cable drops out once a reset has been answered, it reports them all or warns.
   claim every bits: u64 {
     if succeeds and is_in_batch(bits, batch) and pass.stayed_until_outage(bits) {
@@ -141,54 +145,9 @@ pub fn find_probes(
     result.lost_contact == (pass.run.calls.size > 0)
   }
 
-  // The result has just the serial numbers that were heard to the end.
-  claim every probe: Serial {
-    if succeeds { result.probes.has(probe) == pass.was_heard(probe.bits) }
-  }
-
-  claim every bits: u64 {
-    if succeeds {
-      result.refused.has(bits) == (pass.was_heard(bits) and Serial.from_bits(bits) is none)
-    }
-  }
-
-  // No probe is reported twice.
-  claim if succeeds {
-    is_rising(result.probes.map(probe => probe.bits)) and is_rising(result.refused)
-  }
-
-  // If only these probes touch the wire, however they come and go, the search invents no other, and
-  // takes at most one pass for each that's in the batch. A wire with none of those takes one too.
+  // There's no warning if the batch's probes all stay connected, whatever becomes of the others.
   claim every serials: List<u64> {
-    if pass.saw_only(serials) {
-      Wire.reset.calls.size - shorted_resets() <= max(batch_size(serials, batch), 1)
-        and not fails :noisy
-        and (if fails :too_many_passes(_) {
-          max_passes < max(batch_size(serials, batch), 1)
-        } else {
-          true
-        })
-    }
-  }
-
-  claim every serials: List<u64> {
-    if succeeds and pass.saw_only(serials) {
-      every probe in result.probes { serials.has(probe.bits) }
-        and every bits in result.refused { serials.has(bits) }
-    }
-  }
-
-  // If the batch's all stay connected too, each pass finds one, and there's no warning, whatever
-  // becomes of the others.
-  claim every serials: List<u64> {
-    if succeeds
-        and Wire.reset never returned :silent
-        and batch_size(serials, batch) > 0
-        and pass.saw_only(serials)
-        and pass.batch_stayed_connected(serials, batch) {
-      Wire.reset.calls.size - shorted_resets() == result.probes.size + result.refused.size
-        and not result.lost_contact
-    }
+    if succeeds and had_steady_batch(serials, batch) { not result.lost_contact }
   }
 
   // A healthy wire that has only other batches is no fault.
@@ -200,6 +159,60 @@ pub fn find_probes(
         and pass.saw_only(serials)
         and every serial in serials { pass.stayed_connected(serial) } {
       result.probes.is_empty() and result.refused.is_empty() and not result.lost_contact
+    }
+  }
+
+  // ---- What it costs ----
+
+  claim terminates
+  claim unshorted_resets() <= max_passes
+  claim Wire.reset.calls.size <= max_passes * (max_retries + 1)
+
+  // Every slot belongs to a pass, and each pass directly follows a reset of its own.
+  claim never uses Wire.slot except [pass.run]
+  claim before pass.run(_) {
+    last Wire.reset returned :present and unshorted_resets() == pass.run.calls.size + 1
+  }
+
+  // If only these probes touch the wire, however they come and go, it takes at most one pass for
+  // each that's in the batch. A wire with none of those takes one too.
+  claim every serials: List<u64> {
+    if pass.saw_only(serials) { unshorted_resets() <= max(batch_size(serials, batch), 1) }
+  }
+
+  // If the batch's all stay connected too, each pass finds one.
+  claim every serials: List<u64> {
+    if succeeds and had_steady_batch(serials, batch) {
+      unshorted_resets() == result.probes.size + result.refused.size
+    }
+  }
+
+  // ---- When it fails ----
+
+  // It puts up with max_retries setbacks in a row, and stops at the next, which names the error.
+  claim before Wire.reset() { setbacks_in_a_row() <= max_retries }
+  claim (fails :shorted or fails :noisy) == (setbacks_in_a_row() > max_retries)
+  claim (fails :shorted) == (last Wire.reset returned :shorted)
+
+  // So it takes more than max_retries ticks of shorts to fail it that way, since each setback is a
+  // shorted reset, or a pass with a slot that the probes don't account for.
+  claim every serials: List<u64> {
+    if fails :shorted or fails :noisy {
+      shorted_resets() + pass.disturbed_passes(serials) > max_retries
+    }
+  }
+
+  // Otherwise it fails only once all its passes are used.
+  claim if fails :too_many_passes(_) { pass.run.calls.size == max_passes }
+
+  // Probes that come and go aren't noise, and can't use up passes that allow one for each.
+  claim every serials: List<u64> {
+    if pass.saw_only(serials) { never fails :noisy }
+  }
+
+  claim every serials: List<u64> {
+    if pass.saw_only(serials) and fails :too_many_passes(_) {
+      max_passes < max(batch_size(serials, batch), 1)
     }
   }
 
@@ -256,6 +269,18 @@ pub fn find_probes(
 }
 
 internal spec fn shorted_resets() -> Int { Wire.reset.calls.count(call => call.result == :shorted) }
+
+// Each of these began a pass or a reading, or else met silence.
+internal spec fn unshorted_resets() -> Int { Wire.reset.calls.size - shorted_resets() }
+
+// Whether only these probes touched the wire, the batch has some of them, and those all stayed
+// connected.
+spec fn had_steady_batch(serials: [u64], batch: Batch?) -> Bool {
+  Wire.reset never returned :silent
+    and batch_size(serials, batch) > 0
+    and pass.saw_only(serials)
+    and pass.batch_stayed_connected(serials, batch)
+}
 
 // How many shorted resets and spoiled passes there have been since any other pass.
 spec fn setbacks_in_a_row() -> Int {

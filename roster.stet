@@ -8,7 +8,7 @@ part roster_rules
 
 import ./probefinder {
   Batch, ReadError, SearchError, Serial, Survey, Temperature, Wire, default_max_passes,
-  default_max_retries, find_probes, read_temperature, shorted_resets,
+  default_max_retries, find_probes, read_temperature, shorted_resets, unshorted_resets,
 }
 
 pub type Positive = Int where it >= 1
@@ -308,9 +308,9 @@ fn take_reading(probe: Serial, tries: Positive, max_retries: Size) -> Reading {
   }
 
   // It gives up only at one of its two limits, and a shorted reset isn't a try.
-  claim tries_made() <= tries
+  claim unshorted_resets() <= tries
   claim if result is :failed(error) {
-    if error == :shorted { shorted_resets() > max_retries } else { tries_made() == tries }
+    if error == :shorted { shorted_resets() > max_retries } else { unshorted_resets() == tries }
   }
 
   var tries_left = tries, retries_left = max_retries
@@ -322,7 +322,7 @@ fn take_reading(probe: Serial, tries: Positive, max_retries: Size) -> Reading {
 
     // So only the first reading can end a call in which none fails.
     invariant read_temperature.calls.size == 0 or read_temperature failed _
-    invariant tries_made() == tries - tries_left
+    invariant unshorted_resets() == tries - tries_left
     invariant shorted_resets() >= max_retries - retries_left
 
     temperature = read_temperature(probe) catch error {

@@ -77,5 +77,3 @@ spec fn has_no_repeats(members: [Member]) -> Bool {
     every earlier in 0..later { members[earlier].serial != members[later].serial }
   }
 }
-
-spec fn tries_made() -> Int { Wire.reset.calls.size - shorted_resets() }

@@ -5,7 +5,7 @@ part of probefinder
 // Each reset so far was shorted, or else began one of these passes.
 spec fn has_run(passes: Int) -> Bool {
   pass.run.calls.size == passes
-    and Wire.reset.calls.size - shorted_resets() == passes
+    and unshorted_resets() == passes
     and Wire.reset never returned :silent
     and (passes > 0) == (Wire.reset returned :present)
 }
