@@ -4,8 +4,9 @@ import ./link { Disturbed, Exchange }
 import ./probefinder { Batch, Wire }
 import ./protocol { bits_below_batch, command_size, has_bit, search_command, serial_size }
 import ./transcript {
-  Slot, has_only, is_connected, is_connected_until_outage, is_healthy_pass, is_heard, is_in_batch,
-  is_listening, is_spoiled, is_whole_pass, search_role, wire_slots,
+  Slot, awaits_choice, has_only, is_connected, is_connected_until_outage, is_healthy_pass, is_heard,
+  is_in_batch, is_listening, is_spoiled, is_whole_pass, search_role, slots_per_pass, slots_until,
+  wire_slots,
 }
 import ./walk {
   Branches, Walk, are_real_forks, branch_end, first_branch_is_the_whole_tree,
@@ -61,11 +62,11 @@ pub spec fn disturbed_passes(serials: [u64]) -> Int {
 }
 
 // Looks for the lowest serial number that isn't below the floor, and is in the batch if there is
-// one. The wire has just been reset.
-pub fn run(floor: u64, forks: u64, batch: Batch?) -> Pass {
+// one. The wire has just been reset. `earlier_forks` are the forks of the pass that set the floor.
+pub fn run(floor: u64, earlier_forks: u64, batch: Batch?) -> Pass {
   proved require floor == 0 or is_in_batch(floor, batch)
 
-  claim result.slots == wire_slots() and result.slots.size <= 202
+  claim result.slots == wire_slots() and result.slots.size <= slots_per_pass()
   claim never uses Wire.reset
 
   // A pass is spoiled just when the wire changed one of the driver's bits, which no probe does.
@@ -124,7 +125,7 @@ pub fn run(floor: u64, forks: u64, batch: Batch?) -> Pass {
   // If the batch's are all still connected, it reaches one and doesn't warn.
   claim every serials: List<u64> {
     if is_healthy_pass(serials, batch, result.slots)
-        and is_all_there(serials, batch, floor, forks) {
+        and is_all_there(serials, batch, floor, earlier_forks) {
       result.bits is not none and not result.lost_contact
     }
   }
@@ -159,7 +160,7 @@ pub fn run(floor: u64, forks: u64, batch: Batch?) -> Pass {
     }
 
     for place in reverse 0..undecided {
-      invariant exchange.slots == wire_slots() and exchange.slots.size == 200 - 3 * place
+      invariant exchange.slots == wire_slots() and exchange.slots.size == slots_until(place)
       invariant not is_spoiled(exchange.slots)
       invariant walk.floor == floor and walk.is_in_order(place)
       invariant every serial: u64 {
@@ -199,7 +200,7 @@ pub fn run(floor: u64, forks: u64, batch: Batch?) -> Pass {
 
       invariant every serials: List<u64> {
         if is_healthy_pass(serials, batch, exchange.slots)
-            and is_all_there(serials, batch, floor, forks) {
+            and is_all_there(serials, batch, floor, earlier_forks) {
           not missed_branch and any serial in serials {
             floor <= serial <= branch_end(floor) and walk.leads_to(serial, place)
           }
@@ -209,7 +210,7 @@ pub fn run(floor: u64, forks: u64, batch: Batch?) -> Pass {
       spec before = walk
       proof forks_lead_to_next_floor(walk, place + 1)
       branches = read_branches(edit exchange)
-      if walk.misses_branch(forks, place, branches) { missed_branch = true }
+      if walk.misses_branch(earlier_forks, place, branches) { missed_branch = true }
       bit = walk.choose(place, branches) else return Pass {
         bits: none,
         next_floor: walk.next_floor,
@@ -236,7 +237,7 @@ pub fn run(floor: u64, forks: u64, batch: Batch?) -> Pass {
     Pass {
       bits: none,
       next_floor: floor,
-      forks,
+      forks: earlier_forks,
       is_spoiled: true,
       lost_contact: missed_branch,
       slots: exchange.slots,
@@ -250,7 +251,8 @@ fn enter_batch(edit exchange: Exchange, start: u64) -> Branches? fails Disturbed
   proved require has_followed(exchange.slots, start, serial_size)
 
   spec batch = u16(start >> bits_below_batch)
-  claim exchange.slots == old exchange.slots + wire_slots() and exchange.slots.size <= 56
+  claim exchange.slots == old exchange.slots + wire_slots()
+  claim exchange.slots.size <= slots_until(bits_below_batch)
   claim is_spoiled(exchange.slots) == fails
   claim every serials: List<u64> {
     if has_only(serials, exchange.slots) { succeeds }
@@ -275,9 +277,7 @@ fn enter_batch(edit exchange: Exchange, start: u64) -> Branches? fails Disturbed
 
   // It stops before a choice, and a healthy wire has a probe that's waiting for the other bit.
   claim if succeeds and result is some(branches) {
-    exchange.slots.size >= 10
-      and exchange.slots.size % 3 == 1
-      and not (branches.zero and branches.one)
+    awaits_choice(exchange.slots) and not (branches.zero and branches.one)
   }
 
   claim every serials: List<u64> {
@@ -313,7 +313,7 @@ fn enter_batch(edit exchange: Exchange, start: u64) -> Branches? fails Disturbed
 
 // Whether the pass has chosen all but the last `undecided` bits of this path, and wasn't spoiled.
 spec fn has_followed(slots: [Slot], path: u64, undecided: Int) -> Bool {
-  slots.size == 200 - 3 * undecided and not is_spoiled(slots) and every serial: u64 {
+  slots.size == slots_until(undecided) and not is_spoiled(slots) and every serial: u64 {
     is_listening(serial, slots) == Walk(0, path).leads_to(serial, undecided)
       and is_heard(serial, slots) == Walk(0, path).leads_to(serial, undecided)
   }
@@ -322,10 +322,14 @@ spec fn has_followed(slots: [Slot], path: u64, undecided: Int) -> Bool {
 // Whether another batch's probe was still answering after the slot that the batch left high. If
 // not, the whole cable may have dropped out, and that slot shows nothing.
 fn hears_other_batch(edit exchange: Exchange, branches: Branches) -> Bool fails Disturbed {
-  proved require 10 <= exchange.slots.size <= 56 and exchange.slots.size % 3 == 1
+  proved require awaits_choice(exchange.slots)
+    and exchange.slots.size <= slots_until(bits_below_batch)
 
   spec before = old exchange.slots
-  claim exchange.slots == before + wire_slots() and exchange.slots.size <= 59
+  claim exchange.slots == before + wire_slots()
+
+  // It goes at most one bit further.
+  claim exchange.slots.size <= slots_until(bits_below_batch - 1)
   claim is_spoiled(exchange.slots) == (fails or is_spoiled(before))
   claim every serials: List<u64> {
     if has_only(serials, exchange.slots) { has_only(serials, before) and succeeds }
@@ -377,9 +381,10 @@ fn read_branches(edit exchange: Exchange) -> Branches {
 
 // Returns the path if a probe is still there at the end of it.
 fn confirm(edit exchange: Exchange, path: u64) -> u64? fails Disturbed {
-  proved require exchange.slots.size == 200
+  proved require exchange.slots.size == slots_until(0)
 
-  claim exchange.slots == old exchange.slots + wire_slots() and exchange.slots.size <= 202
+  claim exchange.slots == old exchange.slots + wire_slots()
+    and exchange.slots.size <= slots_per_pass()
   claim is_spoiled(exchange.slots) == (fails or is_spoiled(old exchange.slots))
   claim if succeeds and result is some(bits) { bits == path }
   claim every serial: u64 {

@@ -12,7 +12,7 @@ import ./protocol { command_size, read_command, reading_size, serial_size }
 import ./reading
 import ./serial
 import ./transcript {
-  batch_size, has_one_short, is_healthy_reading, is_in_batch, is_whole_reading, wire_slots,
+  count_in_batch, has_one_short, is_healthy_reading, is_in_batch, is_whole_reading, wire_slots,
 }
 import ./walk { are_real_forks, is_occupied }
 
@@ -155,7 +155,7 @@ pub fn find_probes(
     if succeeds
         and Wire.reset never returned :silent
         and serials.size > 0
-        and batch_size(serials, batch) == 0
+        and count_in_batch(serials, batch) == 0
         and pass.saw_only(serials)
         and every serial in serials { pass.stayed_connected(serial) } {
       result.probes.is_empty() and result.refused.is_empty() and not result.lost_contact
@@ -177,7 +177,7 @@ pub fn find_probes(
   // If only these probes touch the wire, however they come and go, it takes at most one pass for
   // each that's in the batch. A wire with none of those takes one too.
   claim every serials: List<u64> {
-    if pass.saw_only(serials) { unshorted_resets() <= max(batch_size(serials, batch), 1) }
+    if pass.saw_only(serials) { unshorted_resets() <= max(count_in_batch(serials, batch), 1) }
   }
 
   // If the batch's all stay connected too, each pass finds one.
@@ -212,7 +212,7 @@ pub fn find_probes(
 
   claim every serials: List<u64> {
     if pass.saw_only(serials) and fails :too_many_passes(_) {
-      max_passes < max(batch_size(serials, batch), 1)
+      max_passes < max(count_in_batch(serials, batch), 1)
     }
   }
 
@@ -277,7 +277,7 @@ internal spec fn unshorted_resets() -> Int { Wire.reset.calls.size - shorted_res
 // connected.
 spec fn had_steady_batch(serials: [u64], batch: Batch?) -> Bool {
   Wire.reset never returned :silent
-    and batch_size(serials, batch) > 0
+    and count_in_batch(serials, batch) > 0
     and pass.saw_only(serials)
     and pass.batch_stayed_connected(serials, batch)
 }

@@ -85,10 +85,22 @@ pub spec fn is_in_batch(serial: u64, batch: u16?) -> Bool {
 }
 
 // How many of these serial numbers a search for this batch is to find.
-pub spec fn batch_size(serials: [u64], batch: u16?) -> Int {
+pub spec fn count_in_batch(serials: [u64], batch: u16?) -> Int {
   claim if batch is none { result == serials.size }
 
   serials.count(serial => is_in_batch(serial, batch))
+}
+
+// How many slots a pass has run when this many of a serial number's 64 bits are still undecided.
+// The command takes 8. Each bit then takes 3: the bit, its complement and the driver's choice.
+pub spec fn slots_until(undecided: Int) -> Int { 8 + 3 * (64 - undecided) }
+
+// How many a whole pass has, with the 2 of its sign-off.
+pub spec fn slots_per_pass() -> Int { slots_until(0) + 2 }
+
+// Whether the probes have just sent a bit and its complement, so that the driver's choice is next.
+pub spec fn awaits_choice(slots: [Slot]) -> Bool {
+  slots_until(64) <= slots.size < slots_until(0) and (slots.size - slots_until(64)) % 3 == 2
 }
 
 // A probe's role in a pass of a search, `at` slots after the reset.

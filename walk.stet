@@ -13,7 +13,8 @@
 part proofs/walk
 
 import ./protocol { Place, has_bit }
-import ./transcript { batch_size, is_in_batch }
+import ./serial { Batch }
+import ./transcript { count_in_batch, is_in_batch }
 
 // Whether any listening probe has a 0 as its next bit, and whether any has a 1.
 pub data Branches { zero: Bool, one: Bool }
@@ -68,7 +69,7 @@ pub spec fn branch_end(floor: u64) -> u64 {
 }
 
 // Whether one of these serial numbers is in the batch, and in the branch that starts at this floor.
-pub spec fn is_occupied(serials: [u64], batch: u16?, floor: u64) -> Bool {
+pub spec fn is_occupied(serials: [u64], batch: Batch?, floor: u64) -> Bool {
   any serial in serials {
     is_in_batch(serial, batch) and floor <= serial <= branch_end(floor)
   }
@@ -76,7 +77,7 @@ pub spec fn is_occupied(serials: [u64], batch: u16?, floor: u64) -> Bool {
 
 // Whether a pass from `floor` is right to leave `next` for later: there's a probe to come back for,
 // and it has got past another, unless its own branch had none.
-pub spec fn is_progress(serials: [u64], batch: u16?, floor: u64, next: u64) -> Bool {
+pub spec fn is_progress(serials: [u64], batch: Batch?, floor: u64, next: u64) -> Bool {
   is_occupied(serials, batch, next)
     and (branch_end(floor) < next
       or any serial in serials { is_in_batch(serial, batch) and floor <= serial < next })
@@ -98,7 +99,7 @@ pub spec fn are_real_forks(serials: [u64], goal: u64, forks: u64) -> Bool {
 }
 
 // Whether the pass has a probe to go to, and every branch that it expects has one too.
-pub spec fn is_all_there(serials: [u64], batch: u16?, floor: u64, forks: u64) -> Bool {
+pub spec fn is_all_there(serials: [u64], batch: Batch?, floor: u64, forks: u64) -> Bool {
   is_occupied(serials, batch, floor) and are_real_forks(serials, floor, forks)
 }
 

@@ -21,10 +21,10 @@ proof fn fork_parts_the_branch(walk: Walk, place: Place, one_branch: u64) {
   claim if walk.path < walk.floor < one_branch { branch_end(walk.floor) < one_branch } by bits
 }
 
-pub proof fn first_branch_is_the_whole_tree(batch: u16?) {
+pub proof fn first_branch_is_the_whole_tree(batch: Batch?) {
   claim branch_end(0) == u64.max_value()
   claim every serials: List<u64> {
-    is_occupied(serials, batch, 0) == (batch_size(serials, batch) > 0)
+    is_occupied(serials, batch, 0) == (count_in_batch(serials, batch) > 0)
   }
 
   claim every serials: List<u64> { are_real_forks(serials, 0, 0) }
@@ -45,16 +45,16 @@ pub proof fn way_to_batch(start: u64, place: Place) {
   } by bits
 }
 
-pub spec fn count_below(serials: [u64], batch: u16?, floor: u64) -> Int {
+pub spec fn count_below(serials: [u64], batch: Batch?, floor: u64) -> Int {
   serials.count(serial => is_in_batch(serial, batch) and serial < floor)
 }
 
-pub proof fn each_pass_takes_a_probe(batch: u16?, floor: u64, next: u64) {
+pub proof fn each_pass_takes_a_probe(batch: Batch?, floor: u64, next: u64) {
   claim every serials: List<u64> {
     if is_occupied(serials, batch, floor) and is_progress(serials, batch, floor, next) {
       count_below(serials, batch, floor)
         < count_below(serials, batch, next)
-        < batch_size(serials, batch)
+        < count_in_batch(serials, batch)
     }
   }
 }
