@@ -146,19 +146,14 @@ pub fn run(floor: u64, earlier_forks: u64, batch: Batch?) -> Pass {
     proof transcript.after_command(exchange.slots)
     proof first_branch_is_the_whole_tree(batch)
 
-    var walk = Walk(floor, 0), undecided = serial_size
-    if batch is some(wanted) {
-      start = u64(wanted) << bits_below_batch
-      if enter_batch(edit exchange, start) is some(branches) {
-        // The floor only rises once a pass has left one of the batch's branches for later.
-        lost_contact = floor > 0 or not hears_other_batch(edit exchange, branches)
-        return Pass { bits: none, next_floor: none, forks: 0, lost_contact, slots: exchange.slots }
-      }
-
-      walk = Walk(floor, start)
-      undecided = bits_below_batch
+    if batch is some(wanted) and enter_batch(edit exchange, wanted) is :blocked(branches) {
+      // The floor only rises once a pass has left one of the batch's branches for later.
+      lost_contact = floor > 0 or not hears_other_batch(edit exchange, branches)
+      return Pass { bits: none, next_floor: none, forks: 0, lost_contact, slots: exchange.slots }
     }
 
+    var walk = Walk(floor, batch)
+    undecided = if batch is none { serial_size } else { bits_below_batch }
     for place in reverse 0..undecided {
       invariant exchange.slots == wire_slots() and exchange.slots.size == slots_until(place)
       invariant not is_spoiled(exchange.slots)
@@ -245,12 +240,13 @@ pub fn run(floor: u64, earlier_forks: u64, batch: Batch?) -> Pass {
   }
 }
 
-// Silences the other batches, by choosing the bits that lead to this one's first serial number.
-// Returns none if it got there, and otherwise the answers at the place where no probe had its bit.
-fn enter_batch(edit exchange: Exchange, start: u64) -> Branches? fails Disturbed {
-  proved require has_followed(exchange.slots, start, serial_size)
+// A pass is blocked if no probe has one of its batch's bits. It then has the answers at that place.
+type Entry = entered | blocked(Branches)
 
-  spec batch = u16(start >> bits_below_batch)
+// Silences the other batches, by choosing the bits that name this one.
+fn enter_batch(edit exchange: Exchange, batch: Batch) -> Entry fails Disturbed {
+  proved require has_followed(exchange.slots, Walk(0, batch), serial_size)
+
   claim exchange.slots == old exchange.slots + wire_slots()
   claim exchange.slots.size <= slots_until(bits_below_batch)
   claim is_spoiled(exchange.slots) == fails
@@ -259,9 +255,12 @@ fn enter_batch(edit exchange: Exchange, start: u64) -> Branches? fails Disturbed
   }
 
   // If it gets there, just the batch is listening, and one of its probes has answered.
-  claim if succeeds and result is none { has_followed(exchange.slots, start, bits_below_batch) }
+  claim if succeeds and result is :entered {
+    has_followed(exchange.slots, Walk(0, batch), bits_below_batch)
+  }
+
   claim every serials: List<u64> {
-    if succeeds and result is none and has_only(serials, exchange.slots) {
+    if succeeds and result is :entered and has_only(serials, exchange.slots) {
       any serial in serials { is_in_batch(serial, batch) }
     }
   }
@@ -269,20 +268,20 @@ fn enter_batch(edit exchange: Exchange, start: u64) -> Branches? fails Disturbed
   // If not, each of the batch's probes has missed a slot. If the ones then answered, that was no
   // outage.
   claim every serial: u64 {
-    if succeeds and result is some(branches) and is_in_batch(serial, batch) {
+    if succeeds and result is :blocked(branches) and is_in_batch(serial, batch) {
       not is_connected(serial, exchange.slots)
         and not (branches.one and is_connected_until_outage(serial, exchange.slots))
     }
   }
 
   // It stops before a choice, and a healthy wire has a probe that's waiting for the other bit.
-  claim if succeeds and result is some(branches) {
+  claim if succeeds and result is :blocked(branches) {
     awaits_choice(exchange.slots) and not (branches.zero and branches.one)
   }
 
   claim every serials: List<u64> {
     if succeeds
-        and result is some(branches)
+        and result is :blocked(branches)
         and serials.size > 0
         and is_healthy_pass(serials, none, exchange.slots) {
       (branches.zero or branches.one) and any serial in serials {
@@ -294,28 +293,28 @@ fn enter_batch(edit exchange: Exchange, start: u64) -> Branches? fails Disturbed
 
   for place in reverse bits_below_batch..serial_size {
     invariant exchange.slots == old exchange.slots + wire_slots()
-    invariant has_followed(exchange.slots, start, place)
+    invariant has_followed(exchange.slots, Walk(0, batch), place)
     invariant every serials: List<u64> {
       if has_only(serials, exchange.slots) and (place < serial_size or serials.size > 0) {
         any serial in serials { is_listening(serial, exchange.slots) }
       }
     }
 
-    proof way_to_batch(start, place)
-    bit = has_bit(start, place)
+    proof way_to_batch(batch, place)
+    bit = has_bit(batch, place - bits_below_batch)
     branches = read_branches(edit exchange)
-    if not (if bit { branches.one } else { branches.zero }) { return branches }
+    if not (if bit { branches.one } else { branches.zero }) { return :blocked(branches) }
     exchange.send_bit(bit)
   }
 
-  none
+  :entered
 }
 
-// Whether the pass has chosen all but the last `undecided` bits of this path, and wasn't spoiled.
-spec fn has_followed(slots: [Slot], path: u64, undecided: Int) -> Bool {
+// Whether the pass has chosen all but the last `undecided` bits of the walk's path, unspoiled.
+spec fn has_followed(slots: [Slot], walk: Walk, undecided: Int) -> Bool {
   slots.size == slots_until(undecided) and not is_spoiled(slots) and every serial: u64 {
-    is_listening(serial, slots) == Walk(0, path).leads_to(serial, undecided)
-      and is_heard(serial, slots) == Walk(0, path).leads_to(serial, undecided)
+    is_listening(serial, slots) == walk.leads_to(serial, undecided)
+      and is_heard(serial, slots) == walk.leads_to(serial, undecided)
   }
 }
 

@@ -12,7 +12,7 @@
 
 part proofs/walk
 
-import ./protocol { Place, has_bit }
+import ./protocol { Place, bits_below_batch, has_bit }
 import ./serial { Batch }
 import ./transcript { count_in_batch, is_in_batch }
 
@@ -32,8 +32,10 @@ pub type Walk {
   pub readonly forks: u64 = 0,
 }
 
-// The walk stays under the bits of `path` that were chosen before it began.
-pub fn Walk.new(floor: u64, path: u64) -> Walk { Walk { floor, path } }
+// With a batch, the path begins with the bits that name it, and the walk stays under them.
+pub fn Walk.new(floor: u64, batch: Batch?) -> Walk {
+  Walk { floor, path: if batch is some(wanted) { u64(wanted) << bits_below_batch } else { 0 } }
+}
 
 // Whether the probe with this serial number is among those that answered at this place.
 pub spec fn Branches.include(self, bits: u64, place: Place) -> Bool {

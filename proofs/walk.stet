@@ -31,17 +31,18 @@ pub proof fn first_branch_is_the_whole_tree(batch: Batch?) {
 }
 
 // A batch is the branch that its 16 bits lead to. Each of them silences the probes that differ.
-pub proof fn way_to_batch(start: u64, place: Place) {
-  require place >= 48
+pub proof fn way_to_batch(batch: Batch, place: Place) {
+  require place >= bits_below_batch
 
-  spec way = Walk(0, start)
+  spec way = Walk(0, batch)
   claim every bits: u64 {
     way.leads_to(bits, place)
-      == (way.leads_to(bits, place + 1) and has_bit(bits, place) == has_bit(start, place))
+      == (way.leads_to(bits, place + 1)
+        and has_bit(bits, place) == has_bit(batch, place - bits_below_batch))
   } by bits
 
   claim every bits: u64 {
-    if is_in_batch(bits, u16(start >> 48)) { way.leads_to(bits, place) }
+    if is_in_batch(bits, batch) { way.leads_to(bits, place) }
   } by bits
 }
 
