@@ -1,5 +1,7 @@
 // One pass of a search, from its command to the bottom of the tree.
 
+part proofs/pass
+
 import ./link { Disturbed, Exchange }
 import ./probefinder { Batch, Wire }
 import ./protocol { bits_below_batch, command_size, has_bit, search_command, serial_size }
@@ -140,104 +142,116 @@ pub fn run(floor: u64, earlier_forks: u64, batch: Batch?) -> Pass {
     }
   }
 
-  var exchange = Exchange(), missed_branch = false
-  {
-    exchange.send(search_command, command_size)
-    proof transcript.after_command(exchange.slots)
-    proof first_branch_is_the_whole_tree(batch)
+  var exchange = Exchange(), walk = Walk(batch, floor, earlier_forks)
+  ending = search(edit exchange, edit walk) catch _ { :spoiled }
 
-    if batch is some(wanted) and enter_batch(edit exchange, wanted) is :blocked(branches) {
-      // The floor only rises once a pass has left one of the batch's branches for later.
-      lost_contact = floor > 0 or not hears_other_batch(edit exchange, branches)
-      return Pass { bits: none, next_floor: none, forks: 0, lost_contact, slots: exchange.slots }
-    }
-
-    var walk = Walk(floor, batch)
-    undecided = if batch is none { serial_size } else { bits_below_batch }
-    for place in reverse 0..undecided {
-      invariant exchange.slots == wire_slots() and exchange.slots.size == slots_until(place)
-      invariant not is_spoiled(exchange.slots)
-      invariant walk.floor == floor and walk.is_in_order(place)
-      invariant every serial: u64 {
-        if walk.leads_to(serial, place) { is_in_batch(serial, batch) }
-      }
-
-      invariant is_in_batch(walk.path, batch)
-      invariant if walk.next_floor is some(next) { is_in_batch(next, batch) }
-      invariant every serials: List<u64> {
-        if has_only(serials, exchange.slots) and serials.size > 0 { is_occupied(serials, batch, 0) }
-      }
-
-      invariant every serial: u64 {
-        is_listening(serial, exchange.slots) == walk.leads_to(serial, place)
-      }
-
-      invariant every serial: u64 {
-        is_heard(serial, exchange.slots) == walk.leads_to(serial, place)
-      }
-
-      invariant every serial: u64 {
-        if is_in_batch(serial, batch) and floor <= serial and is_connected(serial, exchange.slots) {
-          walk.leads_to(serial, place) or walk.defers(serial)
-        }
-      }
-
-      invariant every serials: List<u64> {
-        if has_only(serials, exchange.slots) and walk.next_floor is some(next) {
-          is_progress(serials, batch, floor, next)
-        }
-      }
-
-      invariant walk.has_forks_behind(place)
-      invariant every serials: List<u64> {
-        if has_only(serials, exchange.slots) { are_real_forks(serials, walk.path, walk.forks) }
-      }
-
-      invariant every serials: List<u64> {
-        if is_healthy_pass(serials, batch, exchange.slots)
-            and is_all_there(serials, batch, floor, earlier_forks) {
-          not missed_branch and any serial in serials {
-            floor <= serial <= branch_end(floor) and walk.leads_to(serial, place)
-          }
-        }
-      }
-
-      spec before = walk
-      proof forks_lead_to_next_floor(walk, place + 1)
-      branches = read_branches(edit exchange)
-      if walk.misses_branch(earlier_forks, place, branches) { missed_branch = true }
-      bit = walk.choose(place, branches) else return Pass {
-        bits: none,
-        next_floor: walk.next_floor,
-        forks: walk.forks,
-        lost_contact: true,
-        slots: exchange.slots,
-      }
-
-      proof forks_stay_real(before, walk, place)
-      exchange.send_bit(bit)
-    }
-
-    proof forks_lead_to_next_floor(walk, 0)
-    prove is_heard(walk.path, exchange.slots)
-    bits = confirm(edit exchange, walk.path)
-    Pass {
-      bits,
-      next_floor: walk.next_floor,
-      forks: walk.forks,
-      lost_contact: missed_branch or bits is none,
-      slots: exchange.slots,
-    }
-  } catch _ {
-    Pass {
-      bits: none,
-      next_floor: floor,
-      forks: earlier_forks,
-      is_spoiled: true,
-      lost_contact: missed_branch,
-      slots: exchange.slots,
-    }
+  // A spoiled pass is run again from the same floor, and the forks that it saw may be noise.
+  is_spoiled = ending == :spoiled
+  Pass {
+    bits: if ending == :signed_off { walk.path } else { none },
+    next_floor: if is_spoiled { floor } else { walk.next_floor },
+    forks: if is_spoiled { earlier_forks } else { walk.forks },
+    is_spoiled,
+    lost_contact: walk.has_missed_branch or ending == :went_quiet,
+    slots: exchange.slots,
   }
+}
+
+type Ending =
+  | signed_off    // A probe was there at the end of the path.
+  | went_quiet    // No probe answered where one should have.
+  | batch_absent  // The wire has only other batches' probes.
+  | spoiled
+
+// Runs a pass's slots: the command, the batch's bits if there is one, the rest, and the sign-off.
+fn search(edit exchange: Exchange, edit walk: Walk) -> Ending fails Disturbed {
+  proved require exchange.slots.is_empty() and is_new(walk)
+
+  exchange.send(search_command, command_size)
+  proof transcript.after_command(exchange.slots)
+  proof first_branch_is_the_whole_tree(walk.batch)
+
+  if walk.batch is some(batch) and enter_batch(edit exchange, batch) is :blocked(branches) {
+    // The floor only rises once a pass has left one of the batch's branches for later.
+    is_absent = walk.floor == 0 and hears_other_batch(edit exchange, branches)
+    return if is_absent { :batch_absent } else { :went_quiet }
+  }
+
+  if not descend(edit exchange, edit walk) { return :went_quiet }
+  if confirm(edit exchange) { :signed_off } else { :went_quiet }
+}
+
+// Chooses the rest of the path, a bit at a time. Returns false if its branch is dead.
+fn descend(edit exchange: Exchange, edit walk: Walk) -> Bool fails Disturbed {
+  proved require is_new(walk) and has_followed(exchange.slots, walk, walk.depth())
+  proved require has_met_batch(exchange.slots, walk.batch)
+
+  claim exchange.slots == old exchange.slots + wire_slots()
+  claim exchange.slots.size <= slots_until(0)
+  claim is_spoiled(exchange.slots) == fails
+  claim every serials: List<u64> {
+    if has_only(serials, exchange.slots) { succeeds }
+  }
+
+  claim has_met_batch(exchange.slots, walk.batch)
+  claim if succeeds { has_sound_next_floor(exchange.slots, walk) }
+
+  // If it gets to the bottom, the path is one serial number, and no lower probe was passed over.
+  claim if succeeds and result {
+    has_followed(exchange.slots, walk, 0)
+      and walk.is_in_order(0)
+      and is_in_batch(walk.path, walk.batch)
+      and has_dropped_no_probe(exchange.slots, walk, 0)
+      and is_on_course(exchange.slots, walk, 0)
+  }
+
+  claim if succeeds and not result { is_fair_to_stop(exchange.slots, walk) }
+
+  proof first_branch_is_the_whole_tree(walk.batch)
+  for place in reverse 0..walk.depth() {
+    invariant exchange.slots == old exchange.slots + wire_slots()
+    invariant walk.batch == old walk.batch and walk.floor == old walk.floor
+    invariant walk.earlier_forks == old walk.earlier_forks
+    invariant has_followed(exchange.slots, walk, place)
+    invariant walk.is_in_order(place) and walk.has_forks_behind(place)
+    invariant stays_in_batch(walk, place)
+    invariant has_met_batch(exchange.slots, walk.batch)
+    invariant has_dropped_no_probe(exchange.slots, walk, place)
+    invariant has_left_real_branches(exchange.slots, walk)
+    invariant is_on_course(exchange.slots, walk, place)
+
+    spec before = walk
+    proof forks_lead_to_next_floor(walk, place + 1)
+    branches = read_branches(edit exchange)
+
+    // While nothing disturbs the pass, every probe under the path answers.
+    prove every serials: List<u64> {
+      if is_undisturbed(serials, exchange.slots, walk) {
+        every serial in serials {
+          if walk.leads_to(serial, place + 1) { branches.include(serial, place) }
+        }
+      }
+    }
+
+    // With only probes on the wire, a 0 comes from one of them.
+    prove every serials: List<u64> {
+      if has_only(serials, exchange.slots) and branches.zero {
+        any serial in serials {
+          walk.leads_to(serial, place + 1) and not has_bit(serial, place)
+        }
+      }
+    }
+
+    walk.check_branches(place, branches)
+    prove is_on_course(exchange.slots, walk, place + 1)
+    bit = walk.choose(place, branches) else return false
+    proof forks_stay_real(before, walk, place)
+    prove is_on_course(exchange.slots, walk, place)
+    exchange.send_bit(bit)
+  }
+
+  proof forks_lead_to_next_floor(walk, 0)
+  true
 }
 
 // A pass is blocked if no probe has one of its batch's bits. It then has the answers at that place.
@@ -245,7 +259,7 @@ type Entry = entered | blocked(Branches)
 
 // Silences the other batches, by choosing the bits that name this one.
 fn enter_batch(edit exchange: Exchange, batch: Batch) -> Entry fails Disturbed {
-  proved require has_followed(exchange.slots, Walk(0, batch), serial_size)
+  proved require has_followed(exchange.slots, Walk(batch), serial_size)
 
   claim exchange.slots == old exchange.slots + wire_slots()
   claim exchange.slots.size <= slots_until(bits_below_batch)
@@ -256,7 +270,7 @@ fn enter_batch(edit exchange: Exchange, batch: Batch) -> Entry fails Disturbed {
 
   // If it gets there, just the batch is listening, and one of its probes has answered.
   claim if succeeds and result is :entered {
-    has_followed(exchange.slots, Walk(0, batch), bits_below_batch)
+    has_followed(exchange.slots, Walk(batch), bits_below_batch)
   }
 
   claim every serials: List<u64> {
@@ -293,7 +307,7 @@ fn enter_batch(edit exchange: Exchange, batch: Batch) -> Entry fails Disturbed {
 
   for place in reverse bits_below_batch..serial_size {
     invariant exchange.slots == old exchange.slots + wire_slots()
-    invariant has_followed(exchange.slots, Walk(0, batch), place)
+    invariant has_followed(exchange.slots, Walk(batch), place)
     invariant every serials: List<u64> {
       if has_only(serials, exchange.slots) and (place < serial_size or serials.size > 0) {
         any serial in serials { is_listening(serial, exchange.slots) }
@@ -308,14 +322,6 @@ fn enter_batch(edit exchange: Exchange, batch: Batch) -> Entry fails Disturbed {
   }
 
   :entered
-}
-
-// Whether the pass has chosen all but the last `undecided` bits of the walk's path, unspoiled.
-spec fn has_followed(slots: [Slot], walk: Walk, undecided: Int) -> Bool {
-  slots.size == slots_until(undecided) and not is_spoiled(slots) and every serial: u64 {
-    is_listening(serial, slots) == walk.leads_to(serial, undecided)
-      and is_heard(serial, slots) == walk.leads_to(serial, undecided)
-  }
 }
 
 // Whether another batch's probe was still answering after the slot that the batch left high. If
@@ -378,28 +384,27 @@ fn read_branches(edit exchange: Exchange) -> Branches {
   Branches { zero, one }
 }
 
-// Returns the path if a probe is still there at the end of it.
-fn confirm(edit exchange: Exchange, path: u64) -> u64? fails Disturbed {
+// Whether a probe is still there at the end of the path.
+fn confirm(edit exchange: Exchange) -> Bool fails Disturbed {
   proved require exchange.slots.size == slots_until(0)
 
   claim exchange.slots == old exchange.slots + wire_slots()
     and exchange.slots.size <= slots_per_pass()
   claim is_spoiled(exchange.slots) == (fails or is_spoiled(old exchange.slots))
-  claim if succeeds and result is some(bits) { bits == path }
   claim every serial: u64 {
     is_whole_pass(serial, exchange.slots)
-      == (succeeds and result is not none and is_heard(serial, old exchange.slots))
+      == (succeeds and result and is_heard(serial, old exchange.slots))
   }
 
   claim every serial: u64 {
     if succeeds and is_connected(serial, exchange.slots) {
       is_connected(serial, old exchange.slots)
-        and (result is not none or not is_listening(serial, old exchange.slots))
+        and (result or not is_listening(serial, old exchange.slots))
     }
   }
 
   claim every serial: u64 {
-    if succeeds and result is not none and is_connected_until_outage(serial, exchange.slots) {
+    if succeeds and result and is_connected_until_outage(serial, exchange.slots) {
       is_connected(serial, exchange.slots)
     }
   }
@@ -408,9 +413,9 @@ fn confirm(edit exchange: Exchange, path: u64) -> u64? fails Disturbed {
     if has_only(serials, exchange.slots) {
       has_only(serials, old exchange.slots)
         and succeeds
-        and (result is none or any serial in serials { is_listening(serial, old exchange.slots) })
+        and (not result or any serial in serials { is_listening(serial, old exchange.slots) })
     }
   }
 
-  if exchange.hears_sign_off() { path } else { none }
+  exchange.hears_sign_off()
 }

@@ -12,7 +12,7 @@
 
 part proofs/walk
 
-import ./protocol { Place, bits_below_batch, has_bit }
+import ./protocol { Place, bits_below_batch, has_bit, serial_size }
 import ./serial { Batch }
 import ./transcript { count_in_batch, is_in_batch }
 
@@ -20,21 +20,34 @@ import ./transcript { count_in_batch, is_in_batch }
 pub data Branches { zero: Bool, one: Bool }
 
 pub type Walk {
+  pub readonly batch: Batch?,
   pub readonly floor: u64,
 
+  // The forks of the pass that set the floor.
+  pub readonly earlier_forks: u64,
+
   // The bits that have been chosen, with zeros below them.
-  pub readonly path: u64 = 0,
+  pub readonly path: u64,
 
   // This is none if the pass has left no branch to come back for.
   pub readonly next_floor: u64? = none,
 
   // A bit is set for each place at which the pass has left a branch for later.
   pub readonly forks: u64 = 0,
+
+  // A branch that an earlier pass left for later has turned out to be empty.
+  pub readonly has_missed_branch: Bool = false,
 }
 
 // With a batch, the path begins with the bits that name it, and the walk stays under them.
-pub fn Walk.new(floor: u64, batch: Batch?) -> Walk {
-  Walk { floor, path: if batch is some(wanted) { u64(wanted) << bits_below_batch } else { 0 } }
+pub fn Walk.new(batch: Batch?, floor: u64 = 0, earlier_forks: u64 = 0) -> Walk {
+  path = if batch is some(wanted) { u64(wanted) << bits_below_batch } else { 0 }
+  Walk { batch, floor, earlier_forks, path }
+}
+
+// How many bits it has to choose, which is all that its batch doesn't settle.
+pub fn Walk.depth(self) -> Int {
+  if @batch is none { serial_size } else { bits_below_batch }
 }
 
 // Whether the probe with this serial number is among those that answered at this place.
@@ -115,14 +128,19 @@ pub spec fn Walk.has_forks_behind(self, undecided: Int) -> Bool {
     }
 }
 
-// Whether the answers at this place show that a branch which was left for later is empty.
-// `earlier_forks` are the forks of the pass that set the floor.
-pub fn Walk.misses_branch(self, earlier_forks: u64, place: Place, branches: Branches) -> Bool {
+// Notes it if the answers at this place show that a branch which was left for later is empty.
+pub fn Walk.check_branches(edit self, place: Place, branches: Branches) {
+  proved require @is_in_order(place + 1)
+
+  if @misses_branch(place, branches) { @has_missed_branch = true }
+}
+
+fn Walk.misses_branch(self, place: Place, branches: Branches) -> Bool {
   proved require @is_in_order(place + 1)
 
   // It's false so long as those branches have probes, and they answer.
   claim every serials: List<u64> {
-    if result and is_all_there(serials, none, @floor, earlier_forks) {
+    if result and is_all_there(serials, none, @floor, @earlier_forks) {
       any serial in serials {
         @leads_to(serial, place + 1) and not branches.include(serial, place)
       }
@@ -135,8 +153,8 @@ pub fn Walk.misses_branch(self, earlier_forks: u64, place: Place, branches: Bran
   if @path > @floor { return false }
 
   is_floor_under_zero = @path < @floor < (@path | (u64(1) << place))
-  (is_floor_under_zero and not branches.zero)
-    or (has_bit(earlier_forks, place) and not branches.one)
+  (not branches.zero and is_floor_under_zero)
+    or (not branches.one and has_bit(@earlier_forks, place))
 }
 
 // Returns the bit to send at this place, or none if the branch is dead. Places go from 63 to 0.

@@ -34,7 +34,7 @@ pub proof fn first_branch_is_the_whole_tree(batch: Batch?) {
 pub proof fn way_to_batch(batch: Batch, place: Place) {
   require place >= bits_below_batch
 
-  spec way = Walk(0, batch)
+  spec way = Walk(batch)
   claim every bits: u64 {
     way.leads_to(bits, place)
       == (way.leads_to(bits, place + 1)
