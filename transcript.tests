@@ -4,6 +4,7 @@
 import ./probefinder { Presence, ProbeId, Serial, Temperature, find_probes, read_temperature }
 import ./reading
 import ./simulator { Probe, Silo }
+import ./tests/bus_time { slots_per_reading, ticks_per_pass }
 import ./tests/helpers { Mishap, Spot, probe, silo_of }
 
 // Keeps the slots that followed each reset.
@@ -35,7 +36,7 @@ fn recorded_reading(id: ProbeId, temperature: Temperature) -> List<Slot> {
 }
 
 test "a simulated reading is a healthy one" (id: ProbeId, temperature: Temperature) {
-  expect recorded_reading(id, temperature).size == 108
+  expect recorded_reading(id, temperature).size == slots_per_reading
 }
 
 fn recorded_short(id: ProbeId, stay: u8, after: u8, ticks: u8) -> List<Slot> {
@@ -55,13 +56,13 @@ fn recorded_short(id: ProbeId, stay: u8, after: u8, ticks: u8) -> List<Slot> {
 test "a simulated short is one short" {
   set_max_claim_steps(100_000_000)
   set_time_limit(120s)
-  expect recorded_short(5, 255, each(73, 80, 100), each(1, 4)).size == 108
+  expect recorded_short(5, 255, each(73, 80, 100), each(1, 4)).size == slots_per_reading
 }
 
 test "a simulated dropout and short are a stay and one short" {
   set_max_claim_steps(100_000_000)
   set_time_limit(120s)
-  expect recorded_short(5, each(0, 85), 80, 4).size == 108
+  expect recorded_short(5, each(0, 85), 80, 4).size == slots_per_reading
 }
 
 const spots: List<Spot> = [:a, :b, :h]
@@ -77,7 +78,7 @@ fn recorded_search(mishaps: [Mishap]) -> List<List<Slot>> {
 
   var recorder = Recorder { silo: silo_of(spots.map(spot => spot.id)) }
   for mishap in mishaps {
-    recorder.silo.schedule(mishap.tick % (3 * 203), mishap.event())
+    recorder.silo.schedule(mishap.tick % (3 * ticks_per_pass), mishap.event())
   }
 
   with Wire = edit recorder {

@@ -49,7 +49,7 @@ expect_lines 3 answer \
   "00000000002a-8b38: the probe didn't answer, or dropped out before it had finished"
 expect_lines 4 lost '00000000002a-8b38 is lost'
 
-# The first pass leaves this probe's branch for later.
+# The first pass leaves this probe's branch for later, and ends at this tick.
 run_with 'silo.schedule(203, :unplug(Serial(42).bits))'
 expect_lines 1 search 'The search lost contact, so it may have missed probes'
 

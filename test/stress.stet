@@ -7,8 +7,7 @@ import probefinder { Serial, Survey, Temperature, Wire, find_probes, read_temper
 import random
 import probefinder/roster { Reading, Roster, Settings }
 import probefinder/simulator { Probe, Silo }
-
-const ticks_per_pass = 203
+import /tests/bus_time { ticks_per_pass }
 
 fn check(is_true: Bool, rule: Str) {
   if not is_true { panic("broken: {rule}") }

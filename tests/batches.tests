@@ -2,6 +2,7 @@
 
 import probefinder { Batch, ProbeId, Serial, Survey, Wire, find_probes }
 import probefinder/simulator { Probe, Silo }
+import ./bus_time { slots_per_pass, ticks_per_pass }
 import ./helpers { batch_id, batch_ids, ids_up_to, probe, serials, silo_of, survey_of }
 
 const last_number: u64 = 4_294_967_295
@@ -40,7 +41,7 @@ test "a batch has both of its ends, and neither of its neighbors'" {
 test "a batch that isn't wired up is no fault, and takes one pass" {
   with Wire = silo_of([batch_id(1, 1), batch_id(3, 1)]) {
     expect find_probes(max_passes: 1, batch: each<Batch>(0, 2, 4)) == Survey {}
-    expect Wire.resets == 1 and Wire.slots <= 202
+    expect Wire.resets == 1 and Wire.slots <= slots_per_pass
   }
 }
 
@@ -92,18 +93,18 @@ test "a damaged serial number is in the batch that its first 16 bits name" {
 fn two_and_a_neighbor() -> Silo { silo_of(batch_ids(2, [1, 2]) + [batch_id(3, 1)]) }
 
 test "it doesn't matter if another batch's branch empties" with Wire = two_and_a_neighbor() {
-  Wire.schedule(each(0..406), :unplug(Serial(batch_id(3, 1)).bits))
+  Wire.schedule(each(0..2 * ticks_per_pass), :unplug(Serial(batch_id(3, 1)).bits))
   expect find_probes(batch: 2) == survey_of(batch_ids(2, [1, 2]))
   expect (Wire.resets, Wire.slots) == (2, 404)
 }
 
 test "an empty branch of the batch raises the warning" with Wire = two_and_a_neighbor() {
-  Wire.schedule(203, :unplug(Serial(batch_id(2, 2)).bits))
+  Wire.schedule(ticks_per_pass, :unplug(Serial(batch_id(2, 2)).bits))
   expect find_probes(batch: 2) == survey_of([batch_id(2, 1)], lost_contact: true)
 }
 
 test "a batch that leaves between passes raises the warning" with Wire = two_and_a_neighbor() {
-  for id in batch_ids(2, [1, 2]) { Wire.schedule(203, :unplug(Serial(id).bits)) }
+  for id in batch_ids(2, [1, 2]) { Wire.schedule(ticks_per_pass, :unplug(Serial(id).bits)) }
   expect find_probes(batch: 2) == survey_of([batch_id(2, 1)], lost_contact: true)
 }
 
@@ -118,7 +119,7 @@ test "a search for a batch outlasts 1,000 shorted resets" with Wire = two_and_a_
 test "a cable that drops out at any tick isn't taken for a missing batch" {
   batch = each<Batch>(1, 2, 65_535)
   ids = [batch_id(batch - 1, 1)] + batch_ids(batch, [1, 2])
-  for tick in 1..2 * 203 {
+  for tick in 1..2 * ticks_per_pass {
     with Wire = silo_of(ids) {
       for id in ids { Wire.schedule(tick, :unplug(Serial(id).bits)) }
       expect find_probes(batch: batch).lost_contact

@@ -3,12 +3,10 @@
 import probefinder { Presence, ProbeId, Serial, Survey, Wire, find_probes }
 import random
 import probefinder/simulator { Silo }
+import ./bus_time { ticks_per_pass }
 import ./helpers {
   Mishap, Spot, batch_id, batch_ids, batches_near_spots, ids_in, probe, silo_of, survey_of,
 }
-
-// A reset, the command, three slots for each bit, and the sign-off.
-const ticks_per_pass = 1 + 8 + 3 * 64 + 2
 
 // Expects each steady probe once, each of the others at most once, and nothing else.
 fn expect_survivors(survey: Survey, steady: [ProbeId], others: [ProbeId]) {

@@ -2,9 +2,8 @@
 
 import probefinder { ProbeId, Serial, Wire, find_probes }
 import probefinder/simulator { Silo }
+import ./bus_time { ticks_per_pass }
 import ./helpers { Spot, ids_up_to, probe, silo_of, survey_of }
-
-const ticks_per_pass = 203
 
 // The whole cable is out for some ticks, starting at this one.
 fn silo_with_outage(ids: [ProbeId], tick: Size, ticks: Size) -> Silo {
@@ -18,7 +17,7 @@ fn silo_with_outage(ids: [ProbeId], tick: Size, ticks: Size) -> Silo {
 }
 
 test "a cable that's out for one tick raises the warning, and a second search finds all" {
-  with Wire = silo_with_outage(ids_up_to(36), each(609, 620), 1) {
+  with Wire = silo_with_outage(ids_up_to(36), 3 * ticks_per_pass + each(0, 11), 1) {
     expect find_probes() == survey_of([1, 2, 3], lost_contact: true)
     expect Wire.resets == 4
     expect find_probes() == survey_of(ids_up_to(36))
@@ -50,15 +49,15 @@ test "silence after a spoiled first pass raises the warning" {
 test "a probe can leave unnoticed, before anything has shown it or once it has been found" {
   (leaving, found) = each<(ProbeId, List<ProbeId>)>((3, [1, 2]), (1, [1, 2, 3]))
   with Wire = silo_of([1, 2, 3]) {
-    Wire.schedule(203, :unplug(Serial(leaving).bits))
+    Wire.schedule(ticks_per_pass, :unplug(Serial(leaving).bits))
     expect find_probes() == survey_of(found)
   }
 }
 
 test "an empty branch raises the warning, even if its pass finds a probe elsewhere" {
   with Wire = silo_of([0, 1, 2]) {
-    Wire.schedule(203, :unplug(Serial(0).bits))
-    Wire.schedule(203, :unplug(Serial(1).bits))
+    Wire.schedule(ticks_per_pass, :unplug(Serial(0).bits))
+    Wire.schedule(ticks_per_pass, :unplug(Serial(1).bits))
     expect find_probes() == survey_of([0, 2], lost_contact: true)
     expect (Wire.resets, Wire.slots) == (2, 404)
   }
@@ -67,7 +66,7 @@ test "an empty branch raises the warning, even if its pass finds a probe elsewhe
 test "a branch that empties before its turn comes raises the warning" {
   last: ProbeId = each(4, Spot.h.id)
   with Wire = silo_of([0, 1, 2, last]) {
-    Wire.schedule(each(203, 406), :unplug(Serial(last).bits))
+    Wire.schedule(each(1, 2) * ticks_per_pass, :unplug(Serial(last).bits))
     expect find_probes() == survey_of([0, 1, 2], lost_contact: true)
     expect (Wire.resets, Wire.slots) == (3, 606)
   }
@@ -76,9 +75,9 @@ test "a branch that empties before its turn comes raises the warning" {
 test "an empty branch raises the warning, even if its pass is then spoiled" {
   with Wire = silo_of([0, 1, Spot.h.id]) {
     // The probe misses the second pass, and is back when that's run again.
-    Wire.schedule(203, :unplug(Serial(Spot.h.id).bits))
-    Wire.schedule(204, :plug(probe(Spot.h.id)))
-    Wire.schedule(404, :short(1))
+    Wire.schedule(ticks_per_pass, :unplug(Serial(Spot.h.id).bits))
+    Wire.schedule(ticks_per_pass + 1, :plug(probe(Spot.h.id)))
+    Wire.schedule(2 * ticks_per_pass - 2, :short(1))
     expect find_probes() == survey_of([0, 1, Spot.h.id], lost_contact: true)
     expect Wire.resets == 4
   }
@@ -86,7 +85,7 @@ test "an empty branch raises the warning, even if its pass is then spoiled" {
 
 test "the false forks of a spoiled pass raise no warning" with Wire = silo_of([0, 1, 2]) {
   // The short lasts through the first slot of the sign-off.
-  Wire.schedule(each(0, 203, 406) + 9, :short(193))
+  Wire.schedule(each(0, 1, 2) * ticks_per_pass + 9, :short(193))
   expect find_probes() == survey_of([0, 1, 2])
 }
 

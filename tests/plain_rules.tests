@@ -4,6 +4,7 @@
 import probefinder { Batch, Presence, SearchError, Wire, find_probes }
 import random
 import probefinder/simulator { Event, Silo }
+import ./bus_time { ticks_per_pass }
 import ./helpers { Mishap, Spot, batches_near_spots, probe, silo_of }
 
 // A reset, and for each slot after it, the level that was sent and the level that the wire had.
@@ -124,7 +125,8 @@ test "a few dropouts and glitches follow the plain rules" (seed: u64) {
     var silo = silo_of(ids)
     for id in ids {
       if rng.chance(0.8) { continue }
-      tick = 203 * rng.below(ids.size) + if rng.chance(0.5) { 0 } else { rng.below(203) }
+      tick = ticks_per_pass * rng.below(ids.size)
+        + if rng.chance(0.5) { 0 } else { rng.below(ticks_per_pass) }
       silo.schedule(tick, :unplug(probe(id).serial))
       if rng.chance(0.5) { silo.schedule(tick + rng.below(400), :plug(probe(id))) }
     }

@@ -2,12 +2,11 @@
 
 import probefinder { ProbeId, ReadError, Serial, Temperature, Wire, read_temperature }
 import probefinder/simulator { Probe, Silo }
+import ./bus_time { ticks_per_reading }
 import ./helpers { probe, silo_of }
 
-// A reading is a reset, the command, the serial number, the probe's answer and its sign-off.
+// A probe's answer follows the reset, the command and its serial number.
 const answer_tick = 1 + 8 + 64
-const sign_off_tick = answer_tick + 34
-const ticks_per_reading = sign_off_tick + 2
 
 test "each probe gives its own temperature" (temperatures: Map<ProbeId, Temperature>) {
   probes = temperatures.map((id, temperature) => Probe { serial: Serial(id).bits, temperature })

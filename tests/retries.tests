@@ -2,12 +2,13 @@
 
 import probefinder { SearchError, Wire, find_probes }
 import probefinder/simulator { Silo }
+import ./bus_time { ticks_per_pass }
 import ./helpers { Spot, ids_up_to, probe, silo_of, survey_of }
 
 with Wire = silo_of(ids_up_to(36))
 
 test "a shorted reset is tried again, and isn't a pass" {
-  Wire.schedule(609, :short(20))
+  Wire.schedule(3 * ticks_per_pass, :short(20))
   expect find_probes(max_passes: 36) == survey_of(ids_up_to(36))
   expect (Wire.resets, Wire.slots) == (56, 7272)
 }
@@ -32,7 +33,7 @@ test "with no retries, one shorted reset fails a search" {
 
 test "a pass starts the count of setbacks over" {
   Wire.schedule(0, :short(1000))
-  Wire.schedule(1203, :short(1000))
+  Wire.schedule(1000 + ticks_per_pass, :short(1000))
   expect find_probes() == survey_of(ids_up_to(36))
   expect (Wire.resets, Wire.slots) == (2036, 7272)
 }

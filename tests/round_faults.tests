@@ -3,11 +3,9 @@
 import probefinder { Presence, ProbeId, Serial, Temperature, Wire }
 import probefinder/roster { Roster, Settings }
 import probefinder/simulator { Probe }
+import ./bus_time { slots_per_pass, slots_per_reading, ticks_per_pass, ticks_per_reading }
 import ./helpers { serials }
 import ./site { Site, all_read }
-
-const ticks_per_pass = 203
-const ticks_per_reading = 109
 
 test "with two tries, a short of max_retries ticks costs no probe its temperature" {
   ticks = each(1, 2, 3, 20, 108, 109, 110, 250, 1000)
@@ -41,11 +39,12 @@ test "a healthy round costs one reading per probe, and its search" (probes: Set<
   var site = Site(ids, saved: ids)
   for _ in 1..=2 {
     expect site.run_round().probes == all_read(ids)
-    expect site.cost == (max(ids.size, 1) + ids.size, (202 + 108) * ids.size)
+    expect site.cost
+      == (max(ids.size, 1) + ids.size, (slots_per_pass + slots_per_reading) * ids.size)
   }
 
   expect site.run_round().probes == all_read(ids)
-  expect site.cost == (max(ids.size, 1), 108 * ids.size)
+  expect site.cost == (max(ids.size, 1), slots_per_reading * ids.size)
 }
 
 test "whenever a probe drops out, its old temperature isn't given as this round's" {

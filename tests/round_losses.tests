@@ -3,6 +3,7 @@
 import probefinder { Serial, Temperature }
 import probefinder/roster { Report, Settings, Status }
 import probefinder/simulator { Probe }
+import ./bus_time { ticks_per_pass }
 import ./helpers { ids_up_to, serials, survey_of }
 import ./site {
   Site, all_read, grain_probe, known_site, missed, never_read, quiet_round, searched_round,
@@ -75,7 +76,7 @@ test "saved probes are lost on an empty wire, and come back with no search" {
 
 test "one probe can be both new and lost" {
   var site = Site([1, 2], settings: Settings { patience: 1 })
-  site.unplug(1, tick: 406)
+  site.unplug(1, tick: 2 * ticks_per_pass)
   report = site.run_round()
   expect (report.new, report.lost) == (serials([1, 2]), serials([1]))
 }
@@ -99,7 +100,7 @@ test "being found by a search doesn't clear a probe's misses" {
   expect site.run_round().lost == serials([1])
 
   site.plug(1)
-  site.unplug(1, tick: 609)
+  site.unplug(1, tick: 3 * ticks_per_pass)
   expect site.run_round(force_search: true) == Report {
     search: :finished(survey_of([1, 2, 3])),
     probes: [missed(1, :no_answer, misses: 2, is_lost: true)] + all_read([2, 3]),
@@ -113,7 +114,7 @@ test "forgetting a probe forgets its history" {
   site.roster.forget(Serial(1))
 
   site.plug(1)
-  site.unplug(1, tick: 609)
+  site.unplug(1, tick: 3 * ticks_per_pass)
   expect site.run_round(force_search: true) == Report {
     search: :finished(survey_of([1, 2, 3])),
     probes: [never_read(1)] + all_read([2, 3]),

@@ -5,6 +5,7 @@ import probefinder { Batch, ProbeId, Serial, Wire, find_probes, read_temperature
 import random
 import probefinder/roster { Reading, Report, Search, Settings, Status }
 import probefinder/simulator { Event, Probe }
+import ./bus_time { ticks_per_reading }
 import ./helpers { Mishap, Spot, batch_id, batch_ids, serials }
 import ./site { Site, grain_probe }
 
@@ -153,7 +154,8 @@ fn run_season(seed: u64, ids: [ProbeId], batch: Batch?) {
 
 fn random_step(id: ProbeId, edit rng: random.Rng) -> Step {
   // Shorts often fall on the reset of a reading.
-  after = 109 * rng.below(4) + if rng.chance(0.5) { 0 } else { rng.below(109) }
+  after = ticks_per_reading * rng.below(4)
+    + if rng.chance(0.5) { 0 } else { rng.below(ticks_per_reading) }
   match rng.below(12) {
     0 => :forget(id)
     1 => :schedule(after, :unplug(Serial(id).bits))

@@ -1,6 +1,7 @@
 // How often a round tries a reading, and how many shorted resets it puts up with.
 
 import probefinder/roster { Report, Settings }
+import ./bus_time { ticks_per_reading }
 import ./site { Site, all_read, known_site, missed, quiet_round, was_read }
 
 test "a round puts up with 1,000 shorted resets in a row, and gives up at the next" {
@@ -9,7 +10,7 @@ test "a round puts up with 1,000 shorted resets in a row, and gives up at the ne
   expect site.run_round() == quiet_round([1, 2, 3])
   expect site.cost == (1003, 324)
 
-  site.silo.schedule(109, :short(1001))
+  site.silo.schedule(ticks_per_reading, :short(1001))
   expect site.run_round()
     == Report { search: :skipped, probes: [was_read(1), missed(2, :shorted), missed(3, :shorted)] }
   expect site.cost == (1002, 108)
@@ -35,7 +36,7 @@ test "with one try, a failed reading stands" {
 test "the error of the last try is reported" {
   var site = known_site(Settings { tries: 2 })
   site.silo.schedule(89, :short(1))
-  site.unplug(1, tick: 109)
+  site.unplug(1, tick: ticks_per_reading)
   expect site.run_round().probes == [missed(1, :no_answer), was_read(2), was_read(3)]
   expect site.cost == (4, 432)
 }

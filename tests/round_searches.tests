@@ -3,6 +3,7 @@
 import probefinder { ProbeId, Serial, Survey, Wire, find_probes }
 import probefinder/roster { Report, Settings }
 import probefinder/simulator { Probe }
+import ./bus_time { ticks_per_pass }
 import ./helpers { batch_id, batch_ids, ids_up_to, serials, survey_of }
 import ./site { Site, all_read, known_site, quiet_round, searched_round }
 
@@ -73,11 +74,9 @@ test "with an interval of 1, every round searches" {
   for _ in 1..=3 { expect site.run_round() == searched_round([1], new: []) }
 }
 
-const after_third_pass = 609
-
 test "a search that warns and adds a probe is followed by another" {
   var site = Site(ids_up_to(36))
-  site.drop_out(ids_up_to(36), tick: after_third_pass)
+  site.drop_out(ids_up_to(36), tick: 3 * ticks_per_pass)
   expect site.run_round() == Report {
     search: :finished(survey_of([1, 2, 3], lost_contact: true)),
     probes: all_read([1, 2, 3]),
@@ -93,7 +92,7 @@ test "a search that warns and adds a probe is followed by another" {
 test "a later search that warns and adds no probe isn't followed by another" {
   var site = Site(ids_up_to(36))
   expect rounds_that_search(edit site, from: 1, to: 11) == [1, 2]
-  site.drop_out(ids_up_to(36), tick: after_third_pass)
+  site.drop_out(ids_up_to(36), tick: 3 * ticks_per_pass)
   expect site.run_round() == Report {
     search: :finished(survey_of([1, 2, 3], lost_contact: true)),
     probes: all_read(ids_up_to(36)),

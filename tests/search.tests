@@ -2,12 +2,10 @@
 
 import probefinder { ProbeId, Serial, Survey, Temperature, Wire, find_probes, read_temperature }
 import probefinder/simulator { Probe, Silo }
+import ./bus_time { slots_per_pass }
 import ./helpers { ids_in, ids_up_to, probe, silo_of, survey_of }
 
 const last_id: ProbeId = (1 << 48) - 1
-
-// The command, three slots for each bit, and the sign-off.
-const slots_per_pass = 8 + 3 * 64 + 2
 
 fn expect_one_pass_each(ids: [ProbeId]) {
   distinct_ids = Set.of(ids).keys().sorted()

@@ -2,6 +2,7 @@
 
 import probefinder { Presence, Serial, Survey, Wire, find_probes, read_temperature }
 import probefinder/simulator { Silo }
+import ./bus_time { slots_per_pass, slots_per_reading }
 import ./helpers { Spot, batch_id, probe, silo_of }
 
 // The driver can't pull this wire low in one slot. `lost_a_zero` says whether it tried to.
@@ -20,7 +21,7 @@ Weak is Wire {
 }
 
 test "a pass in which a 0 didn't get through is run again" {
-  for weak_slot in 0..3 * 202 {
+  for weak_slot in 0..3 * slots_per_pass {
     with Wire = Weak { silo: silo_of([0, 1, Spot.h.id]), weak_slot } {
       expect find_probes() == Survey { probes: [Serial(0), Serial(1), Serial(Spot.h.id)] }
       expect Wire.silo.resets == 3 + Int(Wire.lost_a_zero)
@@ -29,7 +30,7 @@ test "a pass in which a 0 didn't get through is run again" {
 }
 
 test "a pass for a missing batch in which a 0 didn't get through is run again" {
-  for weak_slot in 0..202 {
+  for weak_slot in 0..slots_per_pass {
     with Wire = Weak { silo: silo_of([batch_id(1, 1)]), weak_slot } {
       expect find_probes(batch: 2) == Survey {}
       expect Wire.silo.resets == 1 + Int(Wire.lost_a_zero)
@@ -38,7 +39,7 @@ test "a pass for a missing batch in which a 0 didn't get through is run again" {
 }
 
 test "a reading in which a 0 didn't get through is abandoned at once" {
-  for weak_slot in 0..108 {
+  for weak_slot in 0..slots_per_reading {
     with Wire = Weak { silo: silo_of([0, 1]), weak_slot } {
       temperature = read_temperature(Serial(0)) catch :disturbed {
         expect Wire.lost_a_zero and Wire.silo.slots == weak_slot + 1
