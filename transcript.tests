@@ -3,7 +3,7 @@
 
 import ./probefinder { Presence, ProbeId, Serial, Temperature, find_probes, read_temperature }
 import ./reading
-import ./simulator { Probe, Silo }
+import ./simulator { Silo }
 import ./tests/bus_time { slots_per_reading, ticks_per_pass }
 import ./tests/helpers { Mishap, Spot, probe, silo_of }
 
@@ -27,7 +27,7 @@ fn recorded_reading(id: ProbeId, temperature: Temperature) -> List<Slot> {
   spec serial = Serial(id).bits
   tested claim is_healthy_reading(serial, reading.encode(serial, temperature), result)
 
-  var recorder = Recorder { silo: Silo([Probe { ..probe(id), temperature }, probe(id ^ 1)]) }
+  var recorder = Recorder { silo: Silo([probe(id, temperature.hundredths), probe(id ^ 1)]) }
   with Wire = edit recorder {
     _ = read_temperature(Serial(id)) catch _ {}
   }
@@ -39,11 +39,16 @@ test "a simulated reading is a healthy one" (id: ProbeId, temperature: Temperatu
   expect recorded_reading(id, temperature).size == slots_per_reading
 }
 
-fn recorded_short(id: ProbeId, stay: u8, after: u8, ticks: u8) -> List<Slot> {
+fn recorded_short(id: ProbeId, hundredths: i16, stay: u8, after: u8, ticks: u8) -> List<Slot> {
   spec serial = Serial(id).bits
-  tested claim has_one_short(serial, reading.encode(serial, probe(id).temperature), stay, result)
+  tested claim has_one_short(
+    serial,
+    reading.encode(serial, Temperature { hundredths }),
+    stay,
+    result,
+  )
 
-  var recorder = Recorder { silo: silo_of([id, id ^ 1]) }
+  var recorder = Recorder { silo: Silo([probe(id, hundredths), probe(id ^ 1)]) }
   recorder.silo.schedule(1 + Int(stay), :unplug(Serial(id).bits))  // The reset is a tick too.
   recorder.silo.schedule(after, :short(ticks))
   with Wire = edit recorder {
@@ -56,13 +61,13 @@ fn recorded_short(id: ProbeId, stay: u8, after: u8, ticks: u8) -> List<Slot> {
 test "a simulated short is one short" {
   set_max_claim_steps(100_000_000)
   set_time_limit(120s)
-  expect recorded_short(5, 255, each(73, 80, 100), each(1, 4)).size == slots_per_reading
+  expect recorded_short(5, 5907, 255, each(73, 80, 100), each(1, 4)).size == slots_per_reading
 }
 
 test "a simulated dropout and short are a stay and one short" {
   set_max_claim_steps(100_000_000)
   set_time_limit(120s)
-  expect recorded_short(5, each(0, 85), 80, 4).size == slots_per_reading
+  expect recorded_short(5, 5907, each(0, 85), 80, 4).size == slots_per_reading
 }
 
 const spots: List<Spot> = [:a, :b, :h]

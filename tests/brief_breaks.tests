@@ -1,11 +1,11 @@
 // A break that ends before the next reset can look just like a healthy wire. The simulator has no
 // such event, so these tests put a cable of their own in front of it.
 
-import probefinder { Presence, Serial, Survey, Temperature, Wire, find_probes, read_temperature }
+import probefinder { Presence, Serial, Survey, Wire, find_probes, read_temperature }
 import probefinder/roster { Report, Roster }
-import probefinder/simulator { Probe, Silo }
-import ./helpers { Tick, serials }
-import ./site { all_read, grain_probe, searched_round }
+import probefinder/simulator { Silo }
+import ./helpers { Tick, probe, serials, silo_of }
+import ./site { all_read, searched_round }
 
 // While it's open, each slot gives the level that the driver sent, and the probes don't hear it.
 type Cable { silo: Silo, first_open: Int, last_open: Int, tick: Int = 0 }
@@ -25,7 +25,7 @@ Cable is Wire {
 }
 
 fn three_probes(first_open: Int, last_open: Int) -> Cable {
-  Cable { silo: Silo([grain_probe(1), grain_probe(2), grain_probe(3)]), first_open, last_open }
+  Cable { silo: silo_of([1, 2, 3]), first_open, last_open }
 }
 
 fn misled_survey() -> Survey { Survey { probes: serials([1]), refused: [0x29f39] } }
@@ -37,7 +37,7 @@ test "a brief break can hide probes from a search, with no warning" {
 }
 
 test "a brief break can give a wrong temperature" {
-  silo = Silo([Probe { serial: Serial(3).bits, temperature: Temperature { hundredths: 3714 } }])
+  silo = Silo([probe(3, hundredths: 3714)])
   with Wire = Cable { silo, first_open: 73, last_open: 82 } {
     expect read_temperature(Serial(3)).hundredths == -61
   }

@@ -2,7 +2,6 @@
 
 import probefinder { Presence, ProbeId, Serial, Survey, Wire, find_probes }
 import random
-import probefinder/simulator { Silo }
 import ./bus_time { ticks_per_pass }
 import ./helpers {
   Mishap, Spot, batch_id, batch_ids, batches_near_spots, ids_in, probe, silo_of, survey_of,

@@ -1,9 +1,15 @@
 import probefinder { Batch, ProbeId, Serial, Survey, Temperature }
 import probefinder/simulator { Event, Probe, Silo }
 
-// Neighboring probes get very different temperatures.
-pub fn probe(id: ProbeId) -> Probe {
-  Probe { serial: Serial(id).bits, temperature: Temperature { hundredths: i16.wrap(id *% 40_503) } }
+// Probe N is at 15 °C plus N hundredths, as in the tickets' cases.
+pub fn temperature_of(id: ProbeId) -> Temperature {
+  Temperature { hundredths: i16.wrap(1500 + id) }
+}
+
+// Use this unless a test depends on the temperature's bits, and then say which with `hundredths`.
+pub fn probe(id: ProbeId, hundredths: i16? = none) -> Probe {
+  temperature = Temperature { hundredths: hundredths else temperature_of(id).hundredths }
+  Probe { serial: Serial(id).bits, temperature }
 }
 
 pub fn silo_of(ids: [ProbeId]) -> Silo { Silo(ids.map(id => probe(id))) }
@@ -25,15 +31,17 @@ pub fn survey_of(ids: [ProbeId], lost_contact: Bool = false) -> Survey {
 }
 
 // A few ids that share long prefixes, so that generated mishaps often strike neighbors in the tree.
-pub table Spot | id: ProbeId {
-  a            | 0x0000_0000_0000
-  b            | 0x0000_0000_0001
-  c            | 0x0000_0000_0002
-  d            | 0x0000_0100_0000
-  e            | 0x0000_0100_0001
-  f            | 0x8000_0000_0000
-  g            | 0xffff_ffff_fffe
-  h            | 0xffff_ffff_ffff
+// Their temperatures aren't those of `temperature_of`, so a spot that's plugged in beside a probe
+// with its id garbles that one's readings.
+pub table Spot | id: ProbeId      | hundredths: i16 {
+  a            | 0x0000_0000_0000 | 0
+  b            | 0x0000_0000_0001 | -25_033
+  c            | 0x0000_0000_0002 | 15_470
+  d            | 0x0000_0100_0000 | 0
+  e            | 0x0000_0100_0001 | -25_033
+  f            | 0x8000_0000_0000 | 0
+  g            | 0xffff_ffff_fffe | -15_470
+  h            | 0xffff_ffff_ffff | 25_033
 }
 
 // The spots' three batches, and empty ones that part from them early or late, by a 0 or by a 1.
@@ -46,7 +54,7 @@ pub data Mishap { tick: Tick, trouble: Trouble }
 pub fn Mishap.event(self) -> Event {
   match @trouble {
     :unplug(spot) => :unplug(probe(spot.id).serial)
-    :plug(spot) => :plug(probe(spot.id))
+    :plug(spot) => :plug(probe(spot.id, spot.hundredths))
     :short(ticks) => :short(ticks)
   }
 }

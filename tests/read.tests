@@ -1,7 +1,7 @@
 // Reading a probe's temperature.
 
 import probefinder { ProbeId, ReadError, Serial, Temperature, Wire, read_temperature }
-import probefinder/simulator { Probe, Silo }
+import probefinder/simulator { Silo }
 import ./bus_time { ticks_per_reading }
 import ./helpers { probe, silo_of }
 
@@ -9,7 +9,7 @@ import ./helpers { probe, silo_of }
 const answer_tick = 1 + 8 + 64
 
 test "each probe gives its own temperature" (temperatures: Map<ProbeId, Temperature>) {
-  probes = temperatures.map((id, temperature) => Probe { serial: Serial(id).bits, temperature })
+  probes = temperatures.map((id, temperature) => probe(id, temperature.hundredths))
   with Wire = Silo(probes) {
     for id, temperature in temperatures { expect read_temperature(Serial(id)) == temperature }
     expect Wire.ticks() == probes.size * ticks_per_reading
@@ -22,9 +22,9 @@ test "a probe that isn't there gives no answer" {
   }
 }
 
-test "a probe that drops out at any tick gives no answer" (id: ProbeId) {
+test "a probe that drops out at any tick gives no answer" (id: ProbeId, hundredths: i16) {
   for tick in 0..ticks_per_reading {
-    with Wire = silo_of([id, id ^ 1]) {
+    with Wire = Silo([probe(id, hundredths), probe(id ^ 1)]) {
       Wire.schedule(tick, :unplug(Serial(id).bits))
       expect read_temperature(Serial(id)) fails :no_answer
     }
@@ -33,23 +33,22 @@ test "a probe that drops out at any tick gives no answer" (id: ProbeId) {
 
 test "a reading that a short has changed is refused, and can be asked for again" {
   // Every bit of this temperature is a 1, so a short always changes it.
-  temperature = Temperature { hundredths: -1 }
-  with Wire = Silo([Probe { serial: Serial(5).bits, temperature }]) {
+  with Wire = Silo([probe(5, hundredths: -1)]) {
     Wire.schedule(answer_tick + each(0..16), :short(each(1..=16)))
     expect read_temperature(Serial(5)) fails :bad_checksum
-    expect read_temperature(Serial(5)) == temperature
+    expect read_temperature(Serial(5)).hundredths == -1
   }
 }
 
 test "a short of any length at any tick gives no wrong temperature" {
   // For the second id, a temperature of zero has a checksum of zero.
-  id: ProbeId = each(5, 0x84c0)
+  (id, hundredths) = each<(ProbeId, i16)>((5, 5907), (0x84c0, 1344))
   for tick in 0..ticks_per_reading {
     for ticks in 1..=ticks_per_reading - tick {
-      with Wire = silo_of([id, id ^ 1]) {
+      with Wire = Silo([probe(id, hundredths), probe(id ^ 1)]) {
         Wire.schedule(tick, :short(ticks))
         temperature = read_temperature(Serial(id)) catch _ { continue }
-        expect temperature == probe(id).temperature
+        expect temperature.hundredths == hundredths
       }
     }
   }
@@ -65,7 +64,7 @@ test "a probe that isn't there gives no temperature, even if a short looks like 
 
 // For this id, 17.81 degrees has a checksum of all ones.
 test "a probe that drops out gives no wrong temperature, even if a short looks like its sign-off" {
-  with Wire = Silo([Probe { ..probe(380), temperature: Temperature { hundredths: 1780 } }]) {
+  with Wire = Silo([probe(380, hundredths: 1780)]) {
     Wire.schedule(answer_tick + 15, :unplug(Serial(380).bits))
     Wire.schedule(ticks_per_reading - 1, :short(each(1, 1_000_000)))
     expect read_temperature(Serial(380)) fails :bad_checksum
@@ -80,7 +79,7 @@ test "a lasting short is reported" with Wire = silo_of([5]) {
 }
 
 test "two probes with one serial number garble each other" {
-  with Wire = Silo([probe(5), Probe { ..probe(5), temperature: probe(6).temperature }]) {
+  with Wire = Silo([probe(5, hundredths: 5907), probe(5, hundredths: -19_126)]) {
     expect read_temperature(Serial(5)) fails :bad_checksum
   }
 }
@@ -88,7 +87,7 @@ test "two probes with one serial number garble each other" {
 expect "{ReadError.bad_checksum}" == "the reading failed its checksum"
 
 test "a probe that's unplugged and plugged in at one tick is read only if it was plugged in last" {
-  warm = Probe { serial: Serial(1).bits, temperature: Temperature { hundredths: 2000 } }
+  warm = probe(1, hundredths: 2000)
   with Wire = silo_of([1]) {
     Wire.schedule(0, :unplug(warm.serial))
     Wire.schedule(0, :plug(warm))

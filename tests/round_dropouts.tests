@@ -2,9 +2,8 @@
 
 import probefinder { Batch, ProbeId, Serial }
 import probefinder/roster { Report, Settings }
-import probefinder/simulator { Silo }
-import ./helpers { Mishap, Spot, Tick, batch_id, batch_ids, ids_up_to, serials, survey_of }
-import ./site { Site, all_read, grain_probe, quiet_round, searched_round, was_read }
+import ./helpers { Mishap, Spot, Tick, batch_id, batch_ids, ids_up_to, silo_of, survey_of }
+import ./site { Site, all_read, quiet_round, searched_round, was_read }
 
 test "probes that the first search misses with no warning are read in the second round" {
   ids = ids_up_to(36)
@@ -56,7 +55,7 @@ test "whatever happens in the first round, a healthy second reads every probe" (
   for mishap in mishaps { site.silo.schedule(mishap.tick, mishap.event()) }
   _ = site.run_round()
 
-  site.silo = Silo(ids_of(Spot.all).map(id => grain_probe(id)))
+  site.silo = silo_of(ids_of(Spot.all))
   probes = site.run_round().probes
   for id in ids_of(Spot.all) {
     if batch is none or batch == Serial(id).batch() { expect probes.has(was_read(id)) }

@@ -1,10 +1,9 @@
 // The rules that every round keeps, whatever the wire does.
 
-import probefinder { Presence, ProbeId, Serial, Temperature, Wire }
+import probefinder { Presence, ProbeId, Temperature, Wire }
 import probefinder/roster { Roster, Settings }
-import probefinder/simulator { Probe }
 import ./bus_time { slots_per_pass, slots_per_reading, ticks_per_pass, ticks_per_reading }
-import ./helpers { serials }
+import ./helpers { probe, serials }
 import ./site { Site, all_read }
 
 test "with two tries, a short of max_retries ticks costs no probe its temperature" {
@@ -53,7 +52,7 @@ test "whenever a probe drops out, its old temperature isn't given as this round'
     var site = Site([1])
     site.settle([1])
     site.unplug(1)
-    site.silo.schedule(0, :plug(Probe { serial: Serial(1).bits, temperature: warmer }))
+    site.silo.schedule(0, :plug(probe(1, warmer.hundredths)))
     site.unplug(1, tick)
     expect site.run_round().probes[0].reading
       == if tick < ticks_per_reading { :failed(:no_answer) } else { :temperature(warmer) }

@@ -2,12 +2,10 @@
 
 import probefinder { Serial, Temperature }
 import probefinder/roster { Report, Settings, Status }
-import probefinder/simulator { Probe }
 import ./bus_time { ticks_per_pass }
-import ./helpers { ids_up_to, serials, survey_of }
+import ./helpers { ids_up_to, probe, serials, survey_of }
 import ./site {
-  Site, all_read, grain_probe, known_site, missed, never_read, quiet_round, searched_round,
-  was_read,
+  Site, all_read, known_site, missed, never_read, quiet_round, searched_round, was_read,
 }
 
 test "a probe is lost at its third miss, gets one try after that, and comes back" {
@@ -26,7 +24,7 @@ test "a probe is lost at its third miss, gets one try after that, and comes back
   }
 
   hot = Temperature { hundredths: 4175 }
-  site.silo.schedule(0, :plug(Probe { ..grain_probe(2), temperature: hot }))
+  site.silo.schedule(0, :plug(probe(2, hot.hundredths)))
   probes = [
     was_read(1),
     Status { ..was_read(2), reading: :temperature(hot), last_good: hot },

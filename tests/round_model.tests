@@ -6,8 +6,8 @@ import random
 import probefinder/roster { Reading, Report, Search, Settings, Status }
 import probefinder/simulator { Event, Probe }
 import ./bus_time { ticks_per_reading }
-import ./helpers { Mishap, Spot, batch_id, batch_ids, serials }
-import ./site { Site, grain_probe }
+import ./helpers { Mishap, Spot, batch_id, batch_ids, probe, serials }
+import ./site { Site }
 
 type Model {
   settings: Settings,
@@ -159,7 +159,7 @@ fn random_step(id: ProbeId, edit rng: random.Rng) -> Step {
   match rng.below(12) {
     0 => :forget(id)
     1 => :schedule(after, :unplug(Serial(id).bits))
-    2 => :schedule(after, :plug(grain_probe(id)))
+    2 => :schedule(after, :plug(probe(id)))
     3 => :schedule(after, :plug(Probe { serial: Serial(id).bits ^ 1 }))
     4..=6 => :schedule(after, :short(1 + rng.below(5)))
     else => :round(rng.chance(0.1))

@@ -1,6 +1,6 @@
 // Searches on a wire whose probes stay put.
 
-import probefinder { ProbeId, Serial, Survey, Temperature, Wire, find_probes, read_temperature }
+import probefinder { ProbeId, Serial, Survey, Wire, find_probes, read_temperature }
 import probefinder/simulator { Probe, Silo }
 import ./bus_time { slots_per_pass }
 import ./helpers { ids_in, ids_up_to, probe, silo_of, survey_of }
@@ -65,8 +65,7 @@ test "serial numbers of all zeros and all ones are refused" {
 }
 
 test "two probes with one serial number are found as one, and can be read if they agree" {
-  twin = Probe { serial: Serial(5).bits, temperature: Temperature { hundredths: 1505 } }
-  with Wire = Silo([twin, twin]) {
+  with Wire = silo_of([5, 5]) {
     expect find_probes() == survey_of([5])
     expect (Wire.resets, Wire.slots) == (1, 202)
     expect read_temperature(Serial(5)).hundredths == 1505

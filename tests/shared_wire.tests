@@ -4,8 +4,8 @@ import cores
 import probefinder { Batch, Presence, Wire }
 import probefinder/roster { Roster, Settings }
 import probefinder/simulator { Silo }
-import ./helpers { batch_ids }
-import ./site { grain_probe, searched_round }
+import ./helpers { batch_ids, silo_of }
+import ./site { searched_round }
 
 locked type SharedWire { silo: Silo }
 
@@ -24,7 +24,7 @@ const batches: List<Batch> = [1, 2, 3]
 test "rosters that take turns, a round at a time, don't spoil each other" {
   ids = batches.map(batch => batch_ids(batch, [1, 2]))
   simulate(only: [], () => {
-    silo = Silo(ids.flat_map(own => own.map(id => grain_probe(id))))
+    silo = silo_of(ids.flat_map(own => own))
     reports = with Wire = SharedWire { silo } {
       cores.map(batches, batch => {
         var roster = Roster([], Settings { batch })

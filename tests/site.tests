@@ -1,23 +1,15 @@
 // A roster and its silo, for tests that run rounds.
 
-import probefinder { ProbeId, ReadError, Serial, Temperature, Wire }
+import probefinder { ProbeId, ReadError, Serial, Wire }
 import probefinder/roster { Report, Roster, Settings, Status }
-import probefinder/simulator { Probe, Silo }
-import ./helpers { serials, survey_of }
+import probefinder/simulator { Silo }
+import ./helpers { probe, serials, silo_of, survey_of, temperature_of }
 
 // `cost` is the resets and the slots that the latest round took.
 pub data Site { roster: Roster, silo: Silo, cost: (Int, Int) = (0, 0) }
 
-pub fn temperature_of(id: ProbeId) -> Temperature {
-  Temperature { hundredths: i16.wrap(1500 + id) }
-}
-
-pub fn grain_probe(id: ProbeId) -> Probe {
-  Probe { serial: Serial(id).bits, temperature: temperature_of(id) }
-}
-
 pub fn Site.new(ids: [ProbeId], saved: [ProbeId] = [], settings: Settings = Settings {}) -> Site {
-  Site { roster: Roster(serials(saved), settings), silo: Silo(ids.map(id => grain_probe(id))) }
+  Site { roster: Roster(serials(saved), settings), silo: silo_of(ids) }
 }
 
 // Probes 1, 2 and 3, on a roster that has settled.
@@ -41,9 +33,7 @@ pub fn Site.run_round(edit self, force_search: Bool = false) -> Report {
 }
 
 // Ticks count from the start of the next round.
-pub fn Site.plug(edit self, id: ProbeId, tick: Size = 0) {
-  @silo.schedule(tick, :plug(grain_probe(id)))
-}
+pub fn Site.plug(edit self, id: ProbeId, tick: Size = 0) { @silo.schedule(tick, :plug(probe(id))) }
 
 pub fn Site.unplug(edit self, id: ProbeId, tick: Size = 0) {
   @silo.schedule(tick, :unplug(Serial(id).bits))

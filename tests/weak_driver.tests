@@ -3,7 +3,7 @@
 import probefinder { Presence, Serial, Survey, Wire, find_probes, read_temperature }
 import probefinder/simulator { Silo }
 import ./bus_time { slots_per_pass, slots_per_reading }
-import ./helpers { Spot, batch_id, probe, silo_of }
+import ./helpers { Spot, batch_id, silo_of, temperature_of }
 
 // The driver can't pull this wire low in one slot. `lost_a_zero` says whether it tried to.
 type Weak { silo: Silo, weak_slot: Int, lost_a_zero: Bool = false }
@@ -46,7 +46,7 @@ test "a reading in which a 0 didn't get through is abandoned at once" {
         continue
       }
 
-      expect not Wire.lost_a_zero and temperature == probe(0).temperature
+      expect not Wire.lost_a_zero and temperature == temperature_of(0)
     }
   }
 }
