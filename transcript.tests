@@ -5,7 +5,7 @@ import ./probefinder { Presence, ProbeId, Serial, Temperature, find_probes, read
 import ./reading
 import ./simulator { Silo }
 import ./tests/bus_time { slots_per_reading, ticks_per_pass }
-import ./tests/helpers { Mishap, Spot, probe, silo_of }
+import ./tests/helpers { Mishap, Spot, drop_out, probe, silo_of }
 
 // Keeps the slots that followed each reset.
 type Recorder { silo: Silo, exchanges: List<List<Slot>> = [] }
@@ -102,11 +102,7 @@ fn recorded_outage(tick: u8) -> List<List<Slot>> {
   tested claim every slots in result { is_connected_until_outage(probe(1).serial, slots) }
 
   var recorder = Recorder { silo: silo_of([0, 1]) }
-  for unplugged in [probe(0), probe(1)] {
-    recorder.silo.schedule(tick, :unplug(unplugged.serial))
-    recorder.silo.schedule(Int(tick) + 1, :plug(unplugged))
-  }
-
+  drop_out(edit recorder.silo, [0, 1], tick)
   with Wire = edit recorder {
     _ = find_probes() catch _ {}
   }

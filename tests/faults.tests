@@ -4,7 +4,8 @@ import probefinder { Presence, ProbeId, Serial, Survey, Wire, find_probes }
 import random
 import ./bus_time { ticks_per_pass }
 import ./helpers {
-  Mishap, Spot, batch_id, batch_ids, batches_near_spots, ids_in, probe, silo_of, survey_of,
+  Mishap, Spot, batch_id, batch_ids, batches_near_spots, drop_out, ids_in, probe, silo_of,
+  survey_of,
 }
 
 // Expects each steady probe once, each of the others at most once, and nothing else.
@@ -44,9 +45,9 @@ test "a probe is reported only if it lasts until its sign-off, and then it stays
 test "a probe that leaves and comes back isn't reported twice" {
   flapping: ProbeId = each(0, 1, 2)
   for tick in 0..=3 * ticks_per_pass {
-    with Wire = silo_of([0, 1, 2]) {
-      Wire.schedule(tick, :unplug(Serial(flapping).bits))
-      Wire.schedule(tick + 1, :plug(probe(flapping)))
+    var silo = silo_of([0, 1, 2])
+    drop_out(edit silo, [flapping], tick)
+    with Wire = take silo {
       steady: List<ProbeId> = [0, 1, 2]
       expect_survivors(find_probes(), steady.filter(id => id != flapping), [flapping])
     }

@@ -14,6 +14,15 @@ pub fn probe(id: ProbeId, hundredths: i16? = none) -> Probe {
 
 pub fn silo_of(ids: [ProbeId]) -> Silo { Silo(ids.map(id => probe(id))) }
 
+// Unplugs these probes once the wire has been used for `tick` more ticks, and plugs them back in
+// `ticks` later. With all of the silo's ids, that's an outage of the whole cable.
+pub fn drop_out(edit silo: Silo, ids: [ProbeId], tick: Size, ticks: Size = 1) {
+  for id in ids {
+    silo.schedule(tick, :unplug(Serial(id).bits))
+    silo.schedule(tick + ticks, :plug(probe(id)))
+  }
+}
+
 pub fn ids_up_to(last: ProbeId) -> List<ProbeId> { List.filled_by(Int(last), at => u64(at + 1)) }
 
 pub fn batch_ids(batch: Batch, numbers: [u64]) -> List<ProbeId> {

@@ -1,23 +1,13 @@
 // When a search warns that it lost contact.
 
 import probefinder { ProbeId, Serial, Wire, find_probes }
-import probefinder/simulator { Silo }
 import ./bus_time { ticks_per_pass }
-import ./helpers { Spot, ids_up_to, probe, silo_of, survey_of }
-
-// The whole cable is out for some ticks, starting at this one.
-fn silo_with_outage(ids: [ProbeId], tick: Size, ticks: Size) -> Silo {
-  var silo = silo_of(ids)
-  for id in ids {
-    silo.schedule(tick, :unplug(Serial(id).bits))
-    silo.schedule(tick + ticks, :plug(probe(id)))
-  }
-
-  silo
-}
+import ./helpers { Spot, drop_out, ids_up_to, silo_of, survey_of }
 
 test "a cable that's out for one tick raises the warning, and a second search finds all" {
-  with Wire = silo_with_outage(ids_up_to(36), 3 * ticks_per_pass + each(0, 11), 1) {
+  var silo = silo_of(ids_up_to(36))
+  drop_out(edit silo, ids_up_to(36), tick: 3 * ticks_per_pass + each(0, 11))
+  with Wire = take silo {
     expect find_probes() == survey_of([1, 2, 3], lost_contact: true)
     expect Wire.resets == 4
     expect find_probes() == survey_of(ids_up_to(36))
@@ -28,19 +18,25 @@ test "a cable that drops out at any tick after the first reset raises the warnin
   ids = each<List<ProbeId>>([0], [Spot.h.id], [0, 1, 2, Spot.h.id])
   ticks = each(1, 2, ticks_per_pass, 1_000_000)
   for tick in 1..ids.size * ticks_per_pass {
-    with Wire = silo_with_outage(ids, tick, ticks) { expect find_probes().lost_contact }
+    var silo = silo_of(ids)
+    drop_out(edit silo, ids, tick, ticks)
+    with Wire = take silo { expect find_probes().lost_contact }
   }
 }
 
 test "a cable that's out at the start looks like an empty wire, even after a shorted reset" {
-  with Wire = silo_with_outage([1, 2], 0, 3) {
+  var silo = silo_of([1, 2])
+  drop_out(edit silo, [1, 2], tick: 0, ticks: 3)
+  with Wire = take silo {
     Wire.schedule(0, :short(each(0, 2)))
     expect find_probes() == survey_of([])
   }
 }
 
 test "silence after a spoiled first pass raises the warning" {
-  with Wire = silo_with_outage([1, 2], 2, 1) {
+  var silo = silo_of([1, 2])
+  drop_out(edit silo, [1, 2], tick: 2)
+  with Wire = take silo {
     Wire.schedule(1, :short(1))
     expect find_probes() == survey_of([], lost_contact: true)
   }
@@ -73,10 +69,11 @@ test "a branch that empties before its turn comes raises the warning" {
 }
 
 test "an empty branch raises the warning, even if its pass is then spoiled" {
-  with Wire = silo_of([0, 1, Spot.h.id]) {
-    // The probe misses the second pass, and is back when that's run again.
-    Wire.schedule(ticks_per_pass, :unplug(Serial(Spot.h.id).bits))
-    Wire.schedule(ticks_per_pass + 1, :plug(probe(Spot.h.id)))
+  var silo = silo_of([0, 1, Spot.h.id])
+
+  // The probe misses the second pass, and is back when that's run again.
+  drop_out(edit silo, [Spot.h.id], tick: ticks_per_pass)
+  with Wire = take silo {
     Wire.schedule(2 * ticks_per_pass - 2, :short(1))
     expect find_probes() == survey_of([0, 1, Spot.h.id], lost_contact: true)
     expect Wire.resets == 4

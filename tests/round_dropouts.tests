@@ -2,13 +2,15 @@
 
 import probefinder { Batch, ProbeId, Serial }
 import probefinder/roster { Report, Settings }
-import ./helpers { Mishap, Spot, Tick, batch_id, batch_ids, ids_up_to, silo_of, survey_of }
+import ./helpers {
+  Mishap, Spot, Tick, batch_id, batch_ids, drop_out, ids_up_to, silo_of, survey_of,
+}
 import ./site { Site, all_read, quiet_round, searched_round, was_read }
 
 test "probes that the first search misses with no warning are read in the second round" {
   ids = ids_up_to(36)
   var site = Site(ids)
-  site.drop_out(ids[1..], tick: 50)
+  drop_out(edit site.silo, ids[1..], tick: 50)
   expect site.run_round() == searched_round([1], new: [1])
   expect site.cost == (2, 310)
 
@@ -22,7 +24,7 @@ test "probes that the first search misses with no warning are read in the second
 
 test "so are those that a saved roster's first search misses, though it adds none" {
   var site = Site([1, 2, 3], saved: [1])
-  site.drop_out([1, 2, 3], tick: 50)
+  drop_out(edit site.silo, [1, 2, 3], tick: 50)
   expect site.run_round()
     == Report { search: :finished(survey_of([], lost_contact: true)), probes: all_read([1]) }
 
@@ -34,7 +36,7 @@ test "so is a batch that seemed not to be wired up" {
   saved = [batch_id(1, 1)]
   two = batch_ids(2, [1, 2])
   var site = Site(saved + two + [batch_id(3, 1)], saved, Settings { batch: 2 })
-  site.drop_out(two, tick: 20)
+  drop_out(edit site.silo, two, tick: 20)
   expect site.run_round() == Report { ..searched_round([], new: []), probes: all_read(saved) }
 
   expect site.run_round()
@@ -70,7 +72,7 @@ test "a search that finds only some of the latecomers is followed by one that fi
   var site = Site([7])
   for _ in 1..=3 { _ = site.run_round() }
   for id in ids_of(latecomers) { site.plug(id) }
-  site.drop_out(ids_of(dropouts.filter(spot => latecomers.has(spot))), tick % 400)
+  drop_out(edit site.silo, ids_of(dropouts.filter(spot => latecomers.has(spot))), tick % 400)
   if site.run_round(force_search: true).new.is_empty() { return }
 
   expect site.run_round().probes == all_read((ids_of(latecomers) + [7]).sorted())

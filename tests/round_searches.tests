@@ -4,7 +4,7 @@ import probefinder { ProbeId, Serial, Survey, Wire, find_probes }
 import probefinder/roster { Report, Settings }
 import probefinder/simulator { Probe }
 import ./bus_time { ticks_per_pass }
-import ./helpers { batch_id, batch_ids, ids_up_to, serials, survey_of }
+import ./helpers { batch_id, batch_ids, drop_out, ids_up_to, serials, survey_of }
 import ./site { Site, all_read, known_site, quiet_round, searched_round }
 
 // Runs these rounds, which have to be the site's next, and returns those that searched.
@@ -76,7 +76,7 @@ test "with an interval of 1, every round searches" {
 
 test "a search that warns and adds a probe is followed by another" {
   var site = Site(ids_up_to(36))
-  site.drop_out(ids_up_to(36), tick: 3 * ticks_per_pass)
+  drop_out(edit site.silo, ids_up_to(36), tick: 3 * ticks_per_pass)
   expect site.run_round() == Report {
     search: :finished(survey_of([1, 2, 3], lost_contact: true)),
     probes: all_read([1, 2, 3]),
@@ -92,7 +92,7 @@ test "a search that warns and adds a probe is followed by another" {
 test "a later search that warns and adds no probe isn't followed by another" {
   var site = Site(ids_up_to(36))
   expect rounds_that_search(edit site, from: 1, to: 11) == [1, 2]
-  site.drop_out(ids_up_to(36), tick: 3 * ticks_per_pass)
+  drop_out(edit site.silo, ids_up_to(36), tick: 3 * ticks_per_pass)
   expect site.run_round() == Report {
     search: :finished(survey_of([1, 2, 3], lost_contact: true)),
     probes: all_read(ids_up_to(36)),

@@ -39,14 +39,6 @@ pub fn Site.unplug(edit self, id: ProbeId, tick: Size = 0) {
   @silo.schedule(tick, :unplug(Serial(id).bits))
 }
 
-// Unplugs these probes for just one tick.
-pub fn Site.drop_out(edit self, ids: [ProbeId], tick: Size) {
-  for id in ids {
-    @unplug(id, tick)
-    @plug(id, tick + 1)
-  }
-}
-
 // The status of a probe that gave its temperature.
 pub fn was_read(id: ProbeId) -> Status {
   Status {
