@@ -1,26 +1,18 @@
 // The driver's claims take it that probes behave as transcript.stet says. A description that no
 // wire could meet would make them empty, so these tests hold the simulator to it.
 
-import ./probefinder { Presence, ProbeId, Serial, Temperature, find_probes, read_temperature }
+import ./probefinder { ProbeId, Serial, Temperature, find_probes, read_temperature }
 import ./reading
 import ./simulator { Silo }
 import ./tests/bus_time { slots_per_reading, ticks_per_pass }
 import ./tests/helpers { Mishap, Spot, drop_out, probe, silo_of }
+import ./tests/recorder { Exchange, Recorder }
 
-// Keeps the slots that followed each reset.
-type Recorder { silo: Silo, exchanges: List<List<Slot>> = [] }
-
-Recorder is Wire {
-  fn reset(edit self) -> Presence {
-    @exchanges.push([])
-    with Wire = edit @silo { Wire.reset() }
-  }
-
-  fn slot(edit self, sent: Bool) -> Bool {
-    level = with Wire = edit @silo { Wire.slot(sent) }
-    @exchanges[@exchanges.size - 1].push(Slot { sent, level })
-    level
-  }
+fn slots_of(exchange: Exchange) -> List<Slot> {
+  List.filled_by(exchange.sent.size, at => Slot {
+    sent: exchange.sent[at],
+    level: exchange.levels[at],
+  })
 }
 
 fn recorded_reading(id: ProbeId, temperature: Temperature) -> List<Slot> {
@@ -32,7 +24,7 @@ fn recorded_reading(id: ProbeId, temperature: Temperature) -> List<Slot> {
     _ = read_temperature(Serial(id)) catch _ {}
   }
 
-  recorder.exchanges[0]
+  slots_of(recorder.exchanges[0])
 }
 
 test "a simulated reading is a healthy one" (id: ProbeId, temperature: Temperature) {
@@ -55,7 +47,7 @@ fn recorded_short(id: ProbeId, hundredths: i16, stay: u8, after: u8, ticks: u8) 
     _ = read_temperature(Serial(id)) catch _ {}
   }
 
-  recorder.exchanges[0]
+  slots_of(recorder.exchanges[0])
 }
 
 test "a simulated short is one short" {
@@ -90,7 +82,7 @@ fn recorded_search(mishaps: [Mishap]) -> List<List<Slot>> {
     _ = find_probes() catch _ {}
   }
 
-  recorder.exchanges
+  recorder.exchanges.map(exchange => slots_of(exchange))
 }
 
 test "a simulated search meets the claims' conditions" (mishaps: List<Mishap>) {
@@ -107,7 +99,7 @@ fn recorded_outage(tick: u8) -> List<List<Slot>> {
     _ = find_probes() catch _ {}
   }
 
-  recorder.exchanges
+  recorder.exchanges.map(exchange => slots_of(exchange))
 }
 
 test "a simulated cable that drops out is an outage" {

@@ -1,35 +1,15 @@
 // Compares the driver's warning and its limits with a slow and plain reading of the rules, which
 // sees only the wire, and keeps a list of the branches that were left for later.
 
-import probefinder { Batch, Presence, SearchError, Wire, find_probes }
+import probefinder { Batch, SearchError, Wire, find_probes }
 import random
 import probefinder/simulator { Event, Silo }
 import ./bus_time { ticks_per_pass }
 import ./helpers { Mishap, Spot, batches_near_spots, probe, silo_of }
-
-// A reset, and for each slot after it, the level that was sent and the level that the wire had.
-data Round { presence: Presence, sent: List<Bool> = [], levels: List<Bool> = [] }
-
-type Tap { silo: Silo, rounds: List<Round> = [] }
-
-Tap is Wire {
-  fn reset(edit self) -> Presence {
-    presence = with Wire = edit @silo { Wire.reset() }
-    @rounds.push(Round { presence })
-    presence
-  }
-
-  fn slot(edit self, sent: Bool) -> Bool {
-    level = with Wire = edit @silo { Wire.slot(sent) }
-    edit round = @rounds[@rounds.size - 1]
-    round.sent.push(sent)
-    round.levels.push(level)
-    level
-  }
-}
+import ./recorder { Exchange, Recorder }
 
 // The driver's own slots are the command, each choice, and the high slot of the sign-off.
-fn Round.is_spoiled(self) -> Bool {
+fn Exchange.is_spoiled(self) -> Bool {
   for at, level in @levels {
     if level != @sent[at] and (at < 8 or at == 200 or (at < 200 and at % 3 == 1)) { return true }
   }
@@ -41,7 +21,7 @@ fn leads_to(start: [Bool], path: [Bool]) -> Bool { path.first_items(start.size) 
 
 // Whether no probe answered with one of the batch's bits, and the wire then showed that the cable
 // was still there.
-fn Round.shows_none_of(self, batch: Batch) -> Bool {
+fn Exchange.shows_none_of(self, batch: Batch) -> Bool {
   for depth in 0..16 {
     at = 8 + 3 * depth + Int((batch >> (15 - depth)) & 1)
     if @levels.get(at) == true { return @levels[at..] != @sent[at..] }
@@ -50,31 +30,34 @@ fn Round.shows_none_of(self, batch: Batch) -> Bool {
   false
 }
 
-fn has_lost_contact(rounds: [Round], batch: Batch?) -> Bool {
+fn has_lost_contact(exchanges: [Exchange], batch: Batch?) -> Bool {
   // A branch is the bits that lead to it.
   var waiting = List<List<Bool>>()
-  for count, round in rounds {
-    if round.presence == :silent {
-      return rounds[..count].any(other => other.presence == :present)
+  for count, exchange in exchanges {
+    if exchange.presence == :silent {
+      return exchanges[..count].any(other => other.presence == :present)
     }
 
-    if round.presence == :shorted { continue }
+    if exchange.presence == :shorted { continue }
 
     var path = List<Bool>(), left = List<List<Bool>>()
-    for at in 8..min(round.levels.size, 200) by 3 {
-      for (bit, is_empty) in [(false, round.levels[at]), (true, round.levels[at + 1])] {
+    for at in 8..min(exchange.levels.size, 200) by 3 {
+      for (bit, is_empty) in [(false, exchange.levels[at]), (true, exchange.levels[at + 1])] {
         if is_empty and waiting.any(branch => leads_to(path + [bit], branch)) { return true }
       }
 
-      choice = round.sent.get(at + 2) else break
+      choice = exchange.sent.get(at + 2) else break
       is_other_batch = batch is not none and path.size < 16
-      if not choice and not round.levels[at + 1] and not is_other_batch { left.push(path + [true]) }
+      if not choice and not exchange.levels[at + 1] and not is_other_batch {
+        left.push(path + [true])
+      }
+
       path.push(choice)
     }
 
-    if round.is_spoiled() { continue }
-    if batch is some(wanted) and round.shows_none_of(wanted) { continue }
-    if round.levels.size < 202 or round.levels[201] { return true }
+    if exchange.is_spoiled() { continue }
+    if batch is some(wanted) and exchange.shows_none_of(wanted) { continue }
+    if exchange.levels.size < 202 or exchange.levels[201] { return true }
     waiting = waiting.filter(branch => not leads_to(branch, path)) + left
   }
 
@@ -82,13 +65,13 @@ fn has_lost_contact(rounds: [Round], batch: Batch?) -> Bool {
 }
 
 // Returns the error for the limit on setbacks, and expects the search to have stopped at it.
-fn setback_error(rounds: [Round], max_retries: Size) -> SearchError? {
+fn setback_error(exchanges: [Exchange], max_retries: Size) -> SearchError? {
   var in_a_row = 0
-  for at, round in rounds {
-    in_a_row = if round.presence == :shorted or round.is_spoiled() { in_a_row + 1 } else { 0 }
+  for at, exchange in exchanges {
+    in_a_row = if exchange.presence == :shorted or exchange.is_spoiled() { in_a_row + 1 } else { 0 }
     if in_a_row > max_retries {
-      expect at == rounds.size - 1
-      return if round.presence == :shorted { :shorted } else { :noisy }
+      expect at == exchanges.size - 1
+      return if exchange.presence == :shorted { :shorted } else { :noisy }
     }
   }
 
@@ -96,16 +79,16 @@ fn setback_error(rounds: [Round], max_retries: Size) -> SearchError? {
 }
 
 fn expect_plain_rules(silo: Silo, max_passes: Size, max_retries: Size, batch: Batch?) {
-  with Wire = Tap { silo } {
+  with Wire = Recorder { silo } {
     survey = find_probes(max_passes, max_retries, batch) catch error {
-      passes = Wire.rounds.count(round => round.presence == :present)
-      expect error == (setback_error(Wire.rounds, max_retries) else :too_many_passes(max_passes))
+      passes = Wire.exchanges.count(exchange => exchange.presence == :present)
+      expect error == (setback_error(Wire.exchanges, max_retries) else :too_many_passes(max_passes))
       expect if error is :too_many_passes(_) { passes == max_passes } else { passes <= max_passes }
       return
     }
 
-    expect setback_error(Wire.rounds, max_retries) is none
-    expect survey.lost_contact == has_lost_contact(Wire.rounds, batch)
+    expect setback_error(Wire.exchanges, max_retries) is none
+    expect survey.lost_contact == has_lost_contact(Wire.exchanges, batch)
   }
 }
 
