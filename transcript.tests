@@ -5,7 +5,7 @@ import ./probefinder { ProbeId, Serial, Temperature, find_probes, read_temperatu
 import ./reading
 import ./simulator { Silo }
 import ./tests/bus_time { slots_per_reading, ticks_per_pass }
-import ./tests/helpers { Mishap, Spot, drop_out, probe, silo_of }
+import ./tests/helpers { Mishap, Spot, drop_out, ids_of, probe, silo_of }
 import ./tests/recorder { Exchange, Recorder }
 
 fn slots_of(exchange: Exchange) -> List<Slot> {
@@ -73,7 +73,7 @@ fn recorded_search(mishaps: [Mishap]) -> List<List<Slot>> {
   tested claim mishaps.any(mishap => mishap.trouble is :short(_))
     or every slots in result { has_only(Spot.all.map(spot => probe(spot.id).serial), slots) }
 
-  var recorder = Recorder { silo: silo_of(spots.map(spot => spot.id)) }
+  var recorder = Recorder { silo: silo_of(ids_of(spots)) }
   for mishap in mishaps {
     recorder.silo.schedule(mishap.tick % (3 * ticks_per_pass), mishap.event())
   }

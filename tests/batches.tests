@@ -3,7 +3,7 @@
 import probefinder { Batch, ProbeId, Serial, Survey, Wire, find_probes }
 import probefinder/simulator { Probe, Silo }
 import ./bus_time { slots_per_pass, ticks_per_pass }
-import ./helpers { batch_id, batch_ids, ids_up_to, probe, serials, silo_of, survey_of }
+import ./helpers { batch_id, batch_ids, distinct, ids_up_to, probe, serials, silo_of, survey_of }
 
 const last_number: u64 = 4_294_967_295
 
@@ -51,7 +51,7 @@ test "any batch on a healthy wire takes one pass for each of its probes" (ids: L
     for id in ids.first_items(4) {
       for place in 0..=16 {
         batch = Serial(id).batch() ^ u16.wrap(u64(1) << place)
-        members = Set.of(ids).keys().filter(other => other / 4_294_967_296 == batch).sorted()
+        members = distinct(ids).filter(other => other / 4_294_967_296 == batch)
         resets = Wire.resets
         expect find_probes(batch: batch) == survey_of(members)
         expect Wire.resets - resets == max(members.size, 1)

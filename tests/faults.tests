@@ -4,7 +4,7 @@ import probefinder { Presence, ProbeId, Serial, Survey, Wire, find_probes }
 import random
 import ./bus_time { ticks_per_pass }
 import ./helpers {
-  Mishap, Spot, batch_id, batch_ids, batches_near_spots, drop_out, ids_in, probe, silo_of,
+  Mishap, Spot, batch_id, batch_ids, batches_near_spots, drop_out, ids_in, ids_of, probe, silo_of,
   survey_of,
 }
 
@@ -120,7 +120,7 @@ test "no mix of mishaps hides a steady probe" (mishaps: List<Mishap>) {
   unplugged = Spot.all.filter(spot => is_unplugged(spot, mishaps))
   steady = Spot.all.filter(spot => not is_unplugged(spot, mishaps))
 
-  with Wire = silo_of(Spot.all.map(spot => spot.id)) {
+  with Wire = silo_of(ids_of(Spot.all)) {
     for mishap in mishaps { Wire.schedule(mishap.tick, mishap.event()) }
     survey = find_probes() catch :shorted | :noisy {
       expect mishaps.sum(mishap => if mishap.trouble is :short(ticks) { Int(ticks) } else { 0 })
@@ -128,7 +128,7 @@ test "no mix of mishaps hides a steady probe" (mishaps: List<Mishap>) {
       return
     }
 
-    expect_survivors(survey, steady.map(spot => spot.id), unplugged.map(spot => spot.id))
+    expect_survivors(survey, ids_of(steady), ids_of(unplugged))
   }
 }
 
@@ -138,13 +138,13 @@ test "no mix of mishaps hides a steady probe of a batch, or adds another's" (
   for batch in batches_near_spots {
     members = Spot.all.filter(spot => Serial(spot.id).batch() == batch)
     steady = members.filter(spot => not is_unplugged(spot, mishaps))
-    with Wire = silo_of(Spot.all.map(spot => spot.id)) {
+    with Wire = silo_of(ids_of(Spot.all)) {
       for mishap in mishaps {
         Wire.schedule(mishap.tick % (5 * ticks_per_pass), mishap.event())
       }
 
       survey = find_probes(max_retries: 5 * ticks_per_pass + 255, batch: batch)
-      expect_survivors(survey, steady.map(spot => spot.id), members.map(spot => spot.id))
+      expect_survivors(survey, ids_of(steady), ids_of(members))
       expect survey.refused.all(bits => bits >> 48 == batch)
     }
   }

@@ -25,6 +25,9 @@ pub fn drop_out(edit silo: Silo, ids: [ProbeId], tick: Size, ticks: Size = 1) {
 
 pub fn ids_up_to(last: ProbeId) -> List<ProbeId> { List.filled_by(Int(last), at => u64(at + 1)) }
 
+// In rising order, without repeats.
+pub fn distinct(ids: [ProbeId]) -> List<ProbeId> { Set.of(ids).keys().sorted() }
+
 pub fn batch_ids(batch: Batch, numbers: [u64]) -> List<ProbeId> {
   numbers.map(number => batch_id(batch, number))
 }
@@ -52,6 +55,8 @@ pub table Spot | id: ProbeId      | hundredths: i16 {
   g            | 0xffff_ffff_fffe | -15_470
   h            | 0xffff_ffff_ffff | 25_033
 }
+
+pub fn ids_of(spots: [Spot]) -> List<ProbeId> { spots.map(spot => spot.id) }
 
 // The spots' three batches, and empty ones that part from them early or late, by a 0 or by a 1.
 pub const batches_near_spots: List<Batch> = [0, 1, 0x4000, 0x8000, 0x8001, 0xc000, 0xfffe, 0xffff]

@@ -5,7 +5,7 @@ import probefinder { Batch, SearchError, Wire, find_probes }
 import random
 import probefinder/simulator { Event, Silo }
 import ./bus_time { ticks_per_pass }
-import ./helpers { Mishap, Spot, batches_near_spots, probe, silo_of }
+import ./helpers { Mishap, Spot, batches_near_spots, ids_of, probe, silo_of }
 import ./recorder { Exchange, Recorder }
 
 // The driver's own slots are the command, each choice, and the high slot of the sign-off.
@@ -93,7 +93,7 @@ fn expect_plain_rules(silo: Silo, max_passes: Size, max_retries: Size, batch: Ba
 }
 
 test "any mix of mishaps follows the plain rules" (mishaps: List<Mishap>, max_retries: u8) {
-  var silo = silo_of(Spot.all.map(spot => spot.id))
+  var silo = silo_of(ids_of(Spot.all))
   for mishap in mishaps { silo.schedule(mishap.tick, mishap.event()) }
   expect_plain_rules(silo, 100, max_retries, none)
   for batch in batches_near_spots { expect_plain_rules(silo, 100, max_retries, batch) }
@@ -104,7 +104,7 @@ test "any mix of mishaps follows the plain rules" (mishaps: List<Mishap>, max_re
 test "a few dropouts and glitches follow the plain rules" (seed: u64) {
   var rng = random.new(seed)
   for _ in 0..10 {
-    ids = Spot.all.filter(_ => rng.chance(0.6)).map(spot => spot.id)
+    ids = ids_of(Spot.all.filter(_ => rng.chance(0.6)))
     var silo = silo_of(ids)
     for id in ids {
       if rng.chance(0.8) { continue }
@@ -122,7 +122,7 @@ test "a few dropouts and glitches follow the plain rules" (seed: u64) {
 }
 
 test "a dropout or a glitch on the way to a batch follows the plain rules" {
-  ids = Spot.all.filter(spot => spot is :a | :f | :h and each(false, true)).map(spot => spot.id)
+  ids = ids_of(Spot.all.filter(spot => spot is :a | :f | :h and each(false, true)))
   batch = each(batches_near_spots)
   for tick in 0..64 {
     for event in ids.map(id => Event.unplug(probe(id).serial)) + [Event.short(1), :short(3)] {

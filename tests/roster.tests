@@ -2,18 +2,18 @@
 
 import probefinder { ProbeId, Serial }
 import probefinder/roster { Roster }
-import ./helpers { Spot, serials }
+import ./helpers { Spot, distinct, ids_of, serials }
 
 expect Roster().probes() == []
 expect Roster(serials([9, 2, 9])).probes() == serials([2, 9])
 
 test "a roster lists each saved probe once, in rising order" (ids: List<ProbeId>) {
-  expect Roster(serials(ids + ids)).probes() == serials(Set.of(ids).keys().sorted())
+  expect Roster(serials(ids + ids)).probes() == serials(distinct(ids))
 }
 
 test "forgetting takes off just that probe, if it's there" (saved: List<Spot>, forgotten: Spot) {
-  var roster = Roster(serials(saved.map(spot => spot.id)))
+  var roster = Roster(serials(ids_of(saved)))
   roster.forget(Serial(forgotten.id))
   kept = Spot.all.filter(spot => saved.has(spot) and spot != forgotten)
-  expect roster.probes() == serials(kept.map(spot => spot.id))
+  expect roster.probes() == serials(ids_of(kept))
 }

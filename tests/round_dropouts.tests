@@ -1,9 +1,10 @@
 // A search that missed probes doesn't leave them unread until the interval is up.
 
-import probefinder { Batch, ProbeId, Serial }
+import probefinder { Batch, Serial }
 import probefinder/roster { Report, Settings }
 import ./helpers {
-  Mishap, Spot, Tick, batch_id, batch_ids, drop_out, ids_up_to, silo_of, survey_of,
+  Mishap, Spot, Tick, batch_id, batch_ids, distinct, drop_out, ids_of, ids_up_to, silo_of,
+  survey_of,
 }
 import ./site { Site, all_read, quiet_round, searched_round, was_read }
 
@@ -53,7 +54,7 @@ test "whatever happens in the first round, a healthy second reads every probe" (
 ) {
   batch = each<Batch?>(none, 0, 0xffff)
   settings = Settings { batch, max_retries, patience: 1 }
-  var site = Site(ids_of(plugged), ids_of(saved), settings)
+  var site = Site(distinct(ids_of(plugged)), distinct(ids_of(saved)), settings)
   for mishap in mishaps { site.silo.schedule(mishap.tick, mishap.event()) }
   _ = site.run_round()
 
@@ -71,14 +72,10 @@ test "a search that finds only some of the latecomers is followed by one that fi
 ) {
   var site = Site([7])
   for _ in 1..=3 { _ = site.run_round() }
-  for id in ids_of(latecomers) { site.plug(id) }
-  drop_out(edit site.silo, ids_of(dropouts.filter(spot => latecomers.has(spot))), tick % 400)
+  late = distinct(ids_of(latecomers))
+  for id in late { site.plug(id) }
+  drop_out(edit site.silo, late.filter(id => ids_of(dropouts).has(id)), tick % 400)
   if site.run_round(force_search: true).new.is_empty() { return }
 
-  expect site.run_round().probes == all_read((ids_of(latecomers) + [7]).sorted())
-}
-
-// In rising order, without repeats.
-fn ids_of(spots: [Spot]) -> List<ProbeId> {
-  Spot.all.filter(spot => spots.has(spot)).map(spot => spot.id)
+  expect site.run_round().probes == all_read((late + [7]).sorted())
 }

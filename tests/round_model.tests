@@ -6,7 +6,7 @@ import random
 import probefinder/roster { Reading, Report, Search, Settings, Status }
 import probefinder/simulator { Event, Probe }
 import ./bus_time { ticks_per_reading }
-import ./helpers { Mishap, Spot, batch_id, batch_ids, probe, serials }
+import ./helpers { Mishap, Spot, batch_id, batch_ids, ids_of, probe, serials }
 import ./site { Site }
 
 type Model {
@@ -125,8 +125,8 @@ test "any mix of mishaps follows the plain rules" (
 ) {
   steps = mishaps.map(mishap => Step.schedule(3 * mishap.tick, mishap.event()))
     + List.filled(6, Step.round(false))
-  ids = Spot.all.map(spot => spot.id)
-  expect_agreement(ids, saved.map(spot => spot.id), Settings { max_retries }, steps)
+  ids = ids_of(Spot.all)
+  expect_agreement(ids, ids_of(saved), Settings { max_retries }, steps)
 }
 
 test "a long season follows the plain rules" (seed: u64) { run_season(seed, [0, 1, 2, 3], none) }

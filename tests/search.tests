@@ -3,12 +3,12 @@
 import probefinder { ProbeId, Serial, Survey, Wire, find_probes, read_temperature }
 import probefinder/simulator { Probe, Silo }
 import ./bus_time { slots_per_pass }
-import ./helpers { ids_in, ids_up_to, probe, silo_of, survey_of }
+import ./helpers { distinct, ids_in, ids_up_to, probe, silo_of, survey_of }
 
 const last_id: ProbeId = (1 << 48) - 1
 
 fn expect_one_pass_each(ids: [ProbeId]) {
-  distinct_ids = Set.of(ids).keys().sorted()
+  distinct_ids = distinct(ids)
   with Wire = silo_of(ids) {
     survey = find_probes()
     expect ids_in(survey) == distinct_ids
