@@ -1,3 +1,6 @@
+import ./probefinder { Serial, read_temperature }
+import ./tests/helpers { probe, silo_of }
+
 fn send_byte(byte: u8) {
   for place in reverse 0..8 { _ = Wire.slot(has_bit(byte, place)) }
 }
@@ -106,5 +109,20 @@ test "events happen at their ticks, and those due together in the order of sched
         }
       }
     }
+  }
+}
+
+test "a probe that's unplugged and plugged in at one tick is read only if it was plugged in last" {
+  warm = probe(1, hundredths: 2000)
+  with Wire = silo_of([1]) {
+    Wire.schedule(0, :unplug(warm.serial))
+    Wire.schedule(0, :plug(warm))
+    expect read_temperature(Serial(1)) == warm.temperature
+  }
+
+  with Wire = silo_of([1]) {
+    Wire.schedule(0, :plug(warm))
+    Wire.schedule(0, :unplug(warm.serial))
+    expect read_temperature(Serial(1)) fails :no_answer
   }
 }

@@ -16,7 +16,7 @@ test "a batch costs a pass for each of its own probes" with Wire = silo_of(three
   expect (Wire.resets, Wire.slots) == (36, 7272)
 }
 
-test "a search with no batch finds them all" with Wire = silo_of(three_silos()) {
+test "a search with no batch finds every batch's probes" with Wire = silo_of(three_silos()) {
   expect find_probes() == survey_of(three_silos())
   expect (Wire.resets, Wire.slots) == (108, 21_816)
 }
@@ -92,7 +92,8 @@ test "a damaged serial number is in the batch that its first 16 bits name" {
 
 fn two_and_a_neighbor() -> Silo { silo_of(batch_ids(2, [1, 2]) + [batch_id(3, 1)]) }
 
-test "it doesn't matter if another batch's branch empties" with Wire = two_and_a_neighbor() {
+test "a search for a batch doesn't warn if another batch's branch empties"
+    with Wire = two_and_a_neighbor() {
   Wire.schedule(each(0..2 * ticks_per_pass), :unplug(Serial(batch_id(3, 1)).bits))
   expect find_probes(batch: 2) == survey_of(batch_ids(2, [1, 2]))
   expect (Wire.resets, Wire.slots) == (2, 404)

@@ -43,7 +43,7 @@ test "a brief break can give a wrong temperature" {
   }
 }
 
-test "a roster reads the hidden probes in its second round" {
+test "probes that a brief break hid from a roster's first round are read in its second" {
   var roster = Roster()
   with Wire = three_probes(first_open: 354, last_open: 356) {
     expect roster.run_round()
@@ -52,7 +52,10 @@ test "a roster reads the hidden probes in its second round" {
   }
 }
 
-test "it does so after any break in its first round" (tick: Tick, length: u8) {
+test "after any brief break in its first round, a roster reads every probe in its second" (
+  tick: Tick,
+  length: u8,
+) {
   var roster = Roster(), cable = three_probes(first_open: tick, last_open: tick + length)
   with Wire = edit cable { _ = roster.run_round() }
   with Wire = edit cable.silo { expect roster.run_round().probes == all_read([1, 2, 3]) }

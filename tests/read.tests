@@ -85,18 +85,3 @@ test "two probes with one serial number garble each other" {
 }
 
 expect "{ReadError.bad_checksum}" == "the reading failed its checksum"
-
-test "a probe that's unplugged and plugged in at one tick is read only if it was plugged in last" {
-  warm = probe(1, hundredths: 2000)
-  with Wire = silo_of([1]) {
-    Wire.schedule(0, :unplug(warm.serial))
-    Wire.schedule(0, :plug(warm))
-    expect read_temperature(Serial(1)) == warm.temperature
-  }
-
-  with Wire = silo_of([1]) {
-    Wire.schedule(0, :plug(warm))
-    Wire.schedule(0, :unplug(warm.serial))
-    expect read_temperature(Serial(1)) fails :no_answer
-  }
-}

@@ -87,7 +87,8 @@ test "both kinds of setback share one count, and the last names the error" {
   expect Wire.resets == resets
 }
 
-test "a pass that finds no probe starts the count over too" with Wire = silo_of([0, Spot.h.id]) {
+test "a pass that finds no probe starts the count of setbacks over"
+    with Wire = silo_of([0, Spot.h.id]) {
   Wire.schedule(0, :short(2))
   Wire.schedule(14, :unplug(probe(0).serial))  // The first pass stops at tick 15, past a fork.
   Wire.schedule(16, :short(2))

@@ -11,7 +11,10 @@ test "a roster lists each saved probe once, in rising order" (ids: List<ProbeId>
   expect Roster(serials(ids + ids)).probes() == serials(distinct(ids))
 }
 
-test "forgetting takes off just that probe, if it's there" (saved: List<Spot>, forgotten: Spot) {
+test "forgetting a probe takes just that one off the roster, if it's there" (
+  saved: List<Spot>,
+  forgotten: Spot,
+) {
   var roster = Roster(serials(ids_of(saved)))
   roster.forget(Serial(forgotten.id))
   kept = Spot.all.filter(spot => saved.has(spot) and spot != forgotten)

@@ -23,7 +23,7 @@ test "probes that the first search misses with no warning are read in the second
   expect site.run_round() == searched_round(ids, new: [])
 }
 
-test "so are those that a saved roster's first search misses, though it adds none" {
+test "probes that a saved roster's first search misses are read in the second round" {
   var site = Site([1, 2, 3], saved: [1])
   drop_out(edit site.silo, [1, 2, 3], tick: 50)
   expect site.run_round()
@@ -33,7 +33,7 @@ test "so are those that a saved roster's first search misses, though it adds non
   expect site.cost == (6, 930)
 }
 
-test "so is a batch that seemed not to be wired up" {
+test "a batch that seemed not to be wired up in the first round is read in the second" {
   saved = [batch_id(1, 1)]
   two = batch_ids(2, [1, 2])
   var site = Site(saved + two + [batch_id(3, 1)], saved, Settings { batch: 2 })

@@ -21,7 +21,7 @@ test "with two tries, a short of max_retries ticks costs no probe its temperatur
   }
 }
 
-test "nor does it when another probe is gone, and this one is a miss from being lost" {
+test "a short of max_retries ticks spares a nearly lost probe's reading, with another probe gone" {
   ticks = each(1, 5, 200)
   var known = Site([], saved: [1, 2], settings: Settings { tries: 2, max_retries: ticks })
   for _ in 0..2 { _ = known.run_round() }

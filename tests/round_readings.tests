@@ -58,7 +58,7 @@ test "an answered reset starts the count of shorted ones over, even if its readi
   expect site.cost == (10, 432)
 }
 
-test "a silent reset is a try, and starts the count over too" {
+test "a silent reset is a try, and starts the count of shorted ones over" {
   var site = Site([1], settings: Settings { tries: 2, max_retries: 2 })
   site.settle([1])
   site.unplug(1)

@@ -103,13 +103,13 @@ Both is Wire {
 
 type Spots = List<Spot> where it.size <= 8
 
-test "the simulator agrees with the plain one in a search" (spots: Spots, mishaps: List<Mishap>) {
+test "the simulator agrees with the plain model in a search" (spots: Spots, mishaps: List<Mishap>) {
   with Wire = Both(spots.map(spot => probe(spot.id, spot.hundredths)), mishaps) {
     _ = find_probes() catch :shorted | :noisy { return }
   }
 }
 
-test "the simulator agrees with the plain one in readings" (spots: Spots, mishaps: List<Mishap>) {
+test "the simulator agrees with the plain model in readings" (spots: Spots, mishaps: List<Mishap>) {
   with Wire = Both(spots.map(spot => probe(spot.id, spot.hundredths)), mishaps) {
     for spot in Spot.all[..] + Spot.all {
       _ = read_temperature(Serial(spot.id)) catch _ { continue }

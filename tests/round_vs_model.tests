@@ -118,7 +118,7 @@ fn expect_agreement(ids: [ProbeId], saved: [ProbeId], settings: Settings, steps:
   }
 }
 
-test "any mix of mishaps follows the plain rules" (
+test "a roster agrees with the plain model in any mix of mishaps" (
   saved: List<Spot>,
   mishaps: List<Mishap>,
   max_retries: u8,
@@ -129,9 +129,11 @@ test "any mix of mishaps follows the plain rules" (
   expect_agreement(ids, ids_of(saved), Settings { max_retries }, steps)
 }
 
-test "a long season follows the plain rules" (seed: u64) { run_season(seed, [0, 1, 2, 3], none) }
+test "a roster agrees with the plain model over a long season" (seed: u64) {
+  run_season(seed, [0, 1, 2, 3], none)
+}
 
-test "a long season on a shared wire follows the plain rules" (seed: u64) {
+test "a roster for a batch agrees with the plain model over a long season" (seed: u64) {
   run_season(seed, [batch_id(1, 1)] + batch_ids(2, [1, 2]) + [batch_id(3, 1)], 2)
 }
 

@@ -92,7 +92,10 @@ fn expect_plain_rules(silo: Silo, max_passes: Size, max_retries: Size, batch: Ba
   }
 }
 
-test "any mix of mishaps follows the plain rules" (mishaps: List<Mishap>, max_retries: u8) {
+test "a search warns and fails as the plain model does, in any mix of mishaps" (
+  mishaps: List<Mishap>,
+  max_retries: u8,
+) {
   var silo = silo_of(ids_of(Spot.all))
   for mishap in mishaps { silo.schedule(mishap.tick, mishap.event()) }
   expect_plain_rules(silo, 100, max_retries, none)
@@ -101,7 +104,9 @@ test "any mix of mishaps follows the plain rules" (mishaps: List<Mishap>, max_re
 
 // Mishaps at arbitrary ticks nearly always raise the warning, so these are few, and often fall
 // between passes.
-test "a few dropouts and glitches follow the plain rules" (seed: u64) {
+test "a search warns and fails as the plain model does, with a few dropouts and glitches" (
+  seed: u64,
+) {
   var rng = random.new(seed)
   for _ in 0..10 {
     ids = ids_of(Spot.all.filter(_ => rng.chance(0.6)))
@@ -121,7 +126,7 @@ test "a few dropouts and glitches follow the plain rules" (seed: u64) {
   }
 }
 
-test "a dropout or a glitch on the way to a batch follows the plain rules" {
+test "a search warns and fails as the plain model does, with one mishap on the way to its batch" {
   ids = ids_of(Spot.all.filter(spot => spot is :a | :f | :h and each(false, true)))
   batch = each(batches_near_spots)
   for tick in 0..64 {
