@@ -117,6 +117,18 @@ test "a lasting short fails the search once its retries are used up" {
 }
 
 test "no mix of mishaps hides a steady probe" (mishaps: List<Mishap>) {
+  expect_steady_spots_found(mishaps)
+}
+
+// Generated mishaps seldom fail a search, so these make sure of that case.
+test "shorts that fail a search add up to more than max_retries ticks" {
+  expect_steady_spots_found(List.filled_by(4, at => Mishap {
+    tick: 255 * at,
+    trouble: :short(255),
+  }))
+}
+
+fn expect_steady_spots_found(mishaps: [Mishap]) {
   unplugged = Spot.all.filter(spot => is_unplugged(spot, mishaps))
   steady = Spot.all.filter(spot => not is_unplugged(spot, mishaps))
 
