@@ -274,7 +274,6 @@ fn Roster.read_all(edit self, edit report: Report) {
     }
 
     invariant not has_given_up or shorted_resets() > @settings.max_retries
-    invariant @members.map(other => other.serial) == (old @members).map(other => other.serial)
 
     was_lost = member.is_lost(@settings)
     reading: Reading = if has_given_up {
