@@ -1,5 +1,6 @@
 #!/bin/sh
-# Runs the README's example, which callers copy, and checks that it tells its user of trouble.
+# Runs the README's example, which callers copy. It has to print what the README shows, and tell its
+# user of trouble.
 set -eu
 
 mkdir -p tmp
@@ -29,6 +30,10 @@ expect_lines() {
     status=1
   fi
 }
+
+run_with ''
+awk 'is_inside && /^```/ { exit } is_inside { print } /^```text/ { is_inside = 1 }' README.md |
+  diff - "$folder/printed" || status=1
 
 # That's probe 2's serial number, with the lowest bit wrong.
 run_with 'silo.schedule(0, :plug(Probe { serial: 0x22e53, temperature: Temperature { hundredths: 6000 } }))'
